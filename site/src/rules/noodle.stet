@@ -1,0 +1,66 @@
+// One noodle, and what a fork does to it.
+import ./square { Square }
+
+// One square's worth of noodle. Where pieces share a square, the highest lies on top.
+pub data Piece { square: Square, height: Int = 0 }
+
+// `pieces` is what lies on the plate, from one end to the other, and `wound` counts the pieces that
+// are on the fork.
+pub type Noodle {
+  pub readonly pieces: List<Piece>,
+  pub readonly wound: Size,
+  pub readonly length: Size,
+}
+  claim @pieces.size + @wound == @length
+  claim never_crosses_itself(@pieces)
+
+fn never_crosses_itself(pieces: [Piece]) -> Bool {
+  every later in 0..pieces.size {
+    every earlier in 0..later { pieces[earlier].square != pieces[later].square }
+  }
+}
+
+// Returns none if the noodle would cross itself, since a fork there would have no one way to pull
+// it.
+pub fn Noodle.lay(take pieces: List<Piece>) -> Noodle? {
+  if not never_crosses_itself(pieces) { return none }
+  Noodle { length: pieces.size, wound: 0, pieces }
+}
+
+// Which of its pieces lies in this square.
+pub fn Noodle.position_of(self, square: Square) -> Int? {
+  @pieces.find_where(piece => piece.square == square)
+}
+
+pub fn Noodle.height_at(self, square: Square) -> Int? { @pieces[try @position_of(square)].height }
+
+pub fn Noodle.touches(self, square: Square) -> Bool { @position_of(square) is not none }
+
+// Draws each end one square toward the fork. The noodle slides along its own path, so the squares
+// that it leaves are those at its ends. The piece under the fork is the last to go.
+pub fn Noodle.pulled(self, fork: Square) -> Noodle {
+  claim result.length == @length
+  claim if @touches(fork) { @wound < result.wound <= @wound + 2 } else { result == self }
+  claim every square: Square {
+    if result.touches(square) { result.height_at(square) == @height_at(square) }
+  }
+
+  claim every position, piece in @pieces {
+    is_loose_end = (position == 0 or position == @pieces.size - 1)
+      and (piece.square != fork or @pieces.size == 1)
+    result.touches(piece.square) == not (@touches(fork) and is_loose_end)
+  }
+
+  held = @position_of(fork) else return self
+  last = @pieces.size - 1
+  start = if held > 0 or last == 0 { 1 } else { 0 }
+  end = if held < last { last } else { last + 1 }
+  Noodle { pieces: @pieces[start..end], wound: @wound + start + (last + 1 - end), length: @length }
+}
+
+// Where one pull takes the piece that lies in `square`.
+pub fn Noodle.slide(self, square: Square, fork: Square) -> Square {
+  from = @position_of(square) else return square
+  held = @position_of(fork) else return square
+  @pieces[from + (held - from).clamp(-1, 1)].square
+}

@@ -1,0 +1,42 @@
+// The plate's grid, which is a square with its corners cut off.
+
+pub const grid_size = 9
+
+// Columns run to the right and rows run down, both from 0.
+pub data Square { column: Int, row: Int }
+
+pub table Direction | letter: Char | across: Int | along: Int {
+  up                | 'U'          | 0           | -1
+  right             | 'R'          | 1           | 0
+  down              | 'D'          | 0           | 1
+  left              | 'L'          | -1          | 0
+}
+
+pub const middle = Square { column: 4, row: 4 }
+
+// Every square of the plate, in reading order.
+pub const all_squares: List<Square> = List
+  .filled_by(grid_size * grid_size, number => Square {
+    column: number % grid_size,
+    row: number / grid_size,
+  })
+  .filter(square => square.is_on_plate())
+
+pub fn Square.is_on_plate(self) -> Bool {
+  across = (@column - middle.column).abs()
+  along = (@row - middle.row).abs()
+  across <= 4 and along <= 4 and across + along <= 6
+}
+
+pub fn Square.step(self, direction: Direction) -> Square {
+  Square { column: @column + direction.across, row: @row + direction.along }
+}
+
+pub fn column_letter(column: Int) -> Text { "{Char(u8('A' + column))}" }
+
+// A name such as "C4", which is the third column and the fourth row.
+pub fn Square.name(self) -> Text { "{column_letter(@column)}{@row + 1}" }
+
+pub fn Square.named(name: Str) -> Square? {
+  all_squares.first_where(square => square.name() == name)
+}
