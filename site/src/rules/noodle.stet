@@ -60,6 +60,14 @@ pub fn Noodle.pulled(self, fork: Square) -> Noodle {
 
 // Where one pull takes the piece that lies in `square`.
 pub fn Noodle.slide(self, square: Square, fork: Square) -> Square {
+  claim if square == fork or not @touches(fork) { result == square }
+  claim if @position_of(square) is some(here) and @position_of(fork) is some(there) {
+    (if here < there { result == @pieces[here + 1].square })
+      and (if here > there { result == @pieces[here - 1].square })
+  }
+
+  claim if @touches(square) and square != fork { @pulled(fork).touches(result) }
+
   from = @position_of(square) else return square
   held = @position_of(fork) else return square
   @pieces[from + (held - from).clamp(-1, 1)].square

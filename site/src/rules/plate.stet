@@ -1,0 +1,111 @@
+// A plate of noodles and toppings, and the one move that changes it: a pull of the fork.
+import ./noodle { Noodle }
+import ./square { Square }
+
+pub type Kind = meatball | olive
+pub data Topping { kind: Kind, square: Square }
+
+// Other files can only serve a plate and pull it, so the claims on `pulled` cover all of play.
+pub type Plate { pub readonly noodles: List<Noodle>, pub readonly toppings: List<Topping> }
+
+pub fn Plate.serve(take noodles: List<Noodle>, take toppings: List<Topping>) -> Plate {
+  Plate { noodles, toppings }
+}
+
+// Which noodle is uppermost in this square.
+pub fn Plate.top_noodle(self, square: Square) -> Int? {
+  claim match result {
+    some(top) => 0 <= top < @noodles.size and @is_uppermost(@noodles[top], square)
+    none => every noodle in @noodles { not noodle.touches(square) }
+  }
+
+  var top: Int? = none, top_height = 0
+  for index, noodle in @noodles {
+    invariant if top is some(at) {
+      0 <= at < index and @noodles[at].height_at(square) == top_height
+    }
+
+    invariant every earlier in 0..index {
+      if @noodles[earlier].height_at(square) is some(seen) {
+        top is not none and seen <= top_height
+      }
+    }
+
+    height = noodle.height_at(square) else continue
+    if top is none or height > top_height { (top, top_height) = (index, height) }
+  }
+
+  top
+}
+
+// Where one pull takes whatever is riding in this square.
+fn Plate.carry(self, square: Square, fork: Square) -> Square {
+  top = @top_noodle(square) else return square
+  @noodles[top].slide(square, fork)
+}
+
+// Draws every noodle under the fork one square inward from both ends, along with its riders.
+pub fn Plate.pulled(self, fork: Square) -> Plate {
+  claim keeps_lengths(self, result)
+  claim keeps_crossings(self, result)
+  claim result.toppings.size == @toppings.size
+  claim every index, topping in @toppings {
+    moved = result.toppings[index]
+    moved.kind == topping.kind and @rides_top_strand(topping.square, moved.square, fork)
+  }
+
+  // A noodle is never pulled out from under a topping, except at the fork itself.
+  claim every index, topping in @toppings {
+    if @has_noodle(topping.square) and topping.square != fork {
+      result.has_noodle(result.toppings[index].square)
+    }
+  }
+
+  Plate {
+    noodles: @noodles.map(noodle => noodle.pulled(fork)),
+    toppings: @toppings.map(topping => Topping { ..topping, square: @carry(topping.square, fork) }),
+  }
+}
+
+pub fn Plate.has_noodle(self, square: Square) -> Bool {
+  @noodles.any(noodle => noodle.touches(square))
+}
+
+// The brief's first rule: each noodle's length on the plate plus its length on the fork never
+// changes.
+pub spec fn keeps_lengths(before: Plate, after: Plate) -> Bool {
+  after.noodles.size == before.noodles.size and every index, was in before.noodles {
+    now = after.noodles[index]
+    now.pieces.size + now.wound == was.pieces.size + was.wound
+  }
+}
+
+// The second rule: a topping moves only with the uppermost strand beneath it.
+spec fn Plate.rides_top_strand(self, from: Square, to: Square, fork: Square) -> Bool {
+  if not @has_noodle(from) { return to == from }
+  any noodle in @noodles {
+    @is_uppermost(noodle, from) and to == noodle.slide(from, fork)
+  }
+}
+
+// The third rule: strands keep their over-and-under order at every crossing that remains.
+pub spec fn keeps_crossings(before: Plate, after: Plate) -> Bool {
+  after.noodles.size == before.noodles.size and every square: Square {
+    every a, first in after.noodles {
+      every b, second in after.noodles {
+        if first.touches(square) and second.touches(square) {
+          lies_over(first, second, square)
+            == lies_over(before.noodles[a], before.noodles[b], square)
+        }
+      }
+    }
+  }
+}
+
+spec fn Plate.is_uppermost(self, noodle: Noodle, square: Square) -> Bool {
+  noodle.touches(square) and every other in @noodles { not lies_over(other, noodle, square) }
+}
+
+spec fn lies_over(upper: Noodle, lower: Noodle, square: Square) -> Bool {
+  upper.height_at(square) is some(high) and lower.height_at(square) is some(low) and high > low
+}
