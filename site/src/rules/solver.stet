@@ -1,0 +1,83 @@
+// Finds the fewest twirls that finish a plate, for par and for hints.
+import ./meal { outcome_of, twirled }
+import ./plate { Plate }
+import ./square { Square, all_squares, grid_size }
+
+pub type Answer = solved(forks: List<Square>) | impossible
+
+type Lead { plate: Plate, forks: List<Square> }
+
+// A breadth-first search that can be run a little at a time, so that the page stays responsive.
+pub type Search { leads: Deque<Lead>, seen: Set<Text> }
+
+pub fn Search.new(take plate: Plate) -> Search {
+  var leads = Deque<Lead>()
+  leads.push_back(Lead { plate, forks: [] })
+  Search { leads, seen: Set() }
+}
+
+// Tries every twirl on up to `effort` more plates. Returns none if there's no answer yet.
+pub fn Search.advance(edit self, effort: Int) -> Answer? {
+  for _ in 0..effort {
+    lead = @leads.pop_front() else return :impossible
+    if @follow(lead) is some(forks) { return :solved(forks) }
+  }
+
+  none
+}
+
+fn Search.follow(edit self, lead: Lead) -> List<Square>? {
+  for fork in all_squares {
+    if not lead.plate.has_noodle(fork) { continue }
+    plate = twirled(lead.plate, fork)
+    match outcome_of(plate) {
+      :mouthful(_) => return lead.forks + [fork]
+      :spoiled(_) => continue
+      :scattered => if @seen.add(fingerprint(plate)) and are_linked(plate) {
+        @leads.push_back(Lead { plate, forks: lead.forks + [fork] })
+      }
+    }
+  }
+
+  none
+}
+
+pub fn solve(plate: Plate) -> Answer {
+  var search = Search(plate)
+  loop {
+    if search.advance(1000) is some(answer) { return answer }
+  }
+}
+
+// Whether noodles still join all the meatballs. If they don't, the meatballs can never meet.
+pub fn are_linked(plate: Plate) -> Bool {
+  meatballs = plate.toppings.filter(topping => topping.kind == :meatball)
+  first = meatballs.first() else return true
+  var is_reached = List.filled(grid_size * grid_size, false)
+  is_reached[number_of(first.square)] = true
+
+  // Each round adds the noodles that cross those found so far.
+  for _ in plate.noodles {
+    for noodle in plate.noodles {
+      if not noodle.pieces.any(piece => is_reached[number_of(piece.square)]) { continue }
+      for piece in noodle.pieces { is_reached[number_of(piece.square)] = true }
+    }
+  }
+
+  meatballs.all(meatball => is_reached[number_of(meatball.square)])
+}
+
+// Tells apart the plates of one meal. A noodle keeps to its path, so one end and its length place
+// it.
+fn fingerprint(plate: Plate) -> Text {
+  var text = ""
+  for noodle in plate.noodles {
+    if noodle.pieces.first() is some(end) { text.add("{number_of(end.square)}") }
+    text.add("+{noodle.pieces.size} ")
+  }
+
+  for topping in plate.toppings { text.add("{number_of(topping.square)} ") }
+  text
+}
+
+fn number_of(square: Square) -> Int { square.row * grid_size + square.column }
