@@ -1,48 +1,75 @@
-// Invents plates. The chef twirls a tangle first, and then puts the meatballs on squares whose
-// riders ended up together, so there's always a way to finish.
+// Invents puzzles. The chef twirls a tangle first, and puts the meatballs on squares whose riders
+// ended up together, so there's always a way to finish. Olives then block every shorter way.
 import random { Rng }
 import ./meal { twirled }
 import ./noodle { Noodle }
 import ./plate { Plate, Topping }
+import ./solver { solve }
 import ./square { Square, all_squares }
 import ./tangle { tangle }
 
-pub data Order { noodles: Int, meatballs: Size, olives: Size, twirls: Int }
+pub data Order { noodles: Int, meatballs: Size, olives: Size, par: Int } where par >= 2
+
+// A plate, and a shortest way to finish it.
+pub data Puzzle { plate: Plate, solution: List<Square> }
+
+pub fn Puzzle.par(self) -> Int { @solution.size }
 
 const rehearsals = 60
 
-// Returns a plate that can be finished in `order.twirls`, or fewer.
-pub fn invent(edit rng: Rng, order: Order) -> Plate {
+// Makes one attempt, which often comes to nothing.
+pub fn invent(edit rng: Rng, order: Order) -> Puzzle? {
   noodles = tangle(edit rng, order.noodles)
-
-  // Crossings start uncovered, so that the player can see which strand is on top.
-  seats = all_squares.filter(square => noodles.count(noodle => noodle.touches(square)) == 1)
-  var gathered = List<Square>()
-  for _ in 0..rehearsals {
-    haul = rehearse(edit rng, noodles, seats, order.twirls)
-    if haul.size > gathered.size { gathered = haul }
-  }
+  var plans = List<List<Square>>()
+  for _ in 0..rehearsals { plans.push(random_twirls(edit rng, noodles, order.par)) }
+  solution = try plans.max_by(plan => heaps(noodles, plan).map(heap => heap.size).max() else 0)
+  gathered = try heaps(noodles, solution).max_by(heap => heap.size)
+  if solution.size < order.par or gathered.size < order.meatballs { return none }
 
   meatballs = spread_out(edit rng, gathered, order.meatballs)
-  olives = rng.sample(seats.filter(seat => not gathered.has(seat)), order.olives)
-  Plate.serve(
-    noodles,
-    meatballs.map(square => Topping { kind: :meatball, square })
-      + olives.map(square => Topping { kind: :olive, square }),
-  )
-}
-
-// Twirls at random with a rider on every seat, and returns the seats of the largest heap's riders.
-fn rehearse(edit rng: Rng, noodles: [Noodle], seats: [Square], twirls: Int) -> List<Square> {
-  var plate = Plate.serve(noodles, seats.map(square => Topping { kind: :meatball, square }))
-  for _ in 0..twirls {
-    fork = rng.choice(all_squares.filter(square => plate.has_noodle(square))) else break
-    plate = twirled(plate, fork)
+  spare = seats(noodles).filter(seat => not gathered.has(seat))
+  var olives = List<Square>()
+  while solve(garnish(noodles, meatballs, olives), order.par - 1) is :solved(shortcut) {
+    if olives.size == order.olives { return none }
+    swept = try heaps(noodles, shortcut).first_where(heap => heap.has(meatballs[0]))
+    olives.push(try rng.choice(swept.filter(seat => spare.has(seat))))
   }
 
-  var heaps = Map<Square, List<Square>>()
-  for index, rider in plate.toppings { heaps.get_or_insert(rider.square, []).push(seats[index]) }
-  heaps.values().max_by(heap => heap.size) else []
+  decoys = rng.sample(spare.filter(seat => not olives.has(seat)), order.olives - olives.size)
+  Puzzle { plate: garnish(noodles, meatballs, olives + decoys), solution }
+}
+
+fn garnish(noodles: [Noodle], meatballs: [Square], olives: [Square]) -> Plate {
+  wanted = meatballs.map(square => Topping { kind: :meatball, square })
+  unwanted = olives.map(square => Topping { kind: :olive, square })
+  Plate.serve(noodles, wanted + unwanted)
+}
+
+// Where a topping may start. Crossings are left clear, so that the player can see what's on top.
+fn seats(noodles: [Noodle]) -> List<Square> {
+  all_squares.filter(square => noodles.count(noodle => noodle.touches(square)) == 1)
+}
+
+fn random_twirls(edit rng: Rng, noodles: [Noodle], count: Int) -> List<Square> {
+  var plate = garnish(noodles, [], []), forks = List<Square>()
+  for _ in 0..count {
+    fork = rng.choice(all_squares.filter(square => plate.has_noodle(square))) else break
+    plate = twirled(plate, fork)
+    forks.push(fork)
+  }
+
+  forks
+}
+
+// Groups the seats whose riders these twirls would bring together.
+fn heaps(noodles: [Noodle], forks: [Square]) -> List<List<Square>> {
+  starts = seats(noodles)
+  var plate = garnish(noodles, starts, [])
+  for fork in forks { plate = twirled(plate, fork) }
+
+  var groups = Map<Square, List<Square>>()
+  for index, rider in plate.toppings { groups.get_or_insert(rider.square, []).push(starts[index]) }
+  groups.values()
 }
 
 // Picks squares that are far from each other.
