@@ -1,0 +1,72 @@
+// The noodles, and the sauce that shows where they've been.
+import browser
+import ../rules/noodle { Noodle }
+import ./flavor { Flavor, flavor_of }
+import ./layout { Layout, Span, along, curve }
+import ./paint { Pen, disc, line, shadow_color }
+import ./point { Point, polar }
+
+const noodle_width = 0.3
+const edge_width = 0.39
+
+pub fn draw_sauce(pen: Pen, layout: Layout) {
+  for path in layout.served.noodles {
+    trail = curve(path, Span { from: 0.0, to: F64(path.pieces.size - 1) })
+    line(pen, trail, 0.3, "rgb(225 80 30 / 0.09)")
+    line(pen, trail, 0.09, "rgb(215 60 25 / 0.12)")
+    for index in 0..path.pieces.size by 2 {
+      spot = along(path, F64(index))
+      scatter = 7.0 * spot.x + 13.0 * spot.y
+      disc(
+        pen,
+        spot + polar(0.3, scatter),
+        0.04 + 0.02 * (3.0 * scatter).sin(),
+        "rgb(210 60 25 / 0.3)",
+      )
+    }
+  }
+}
+
+pub fn draw_noodles(pen: Pen, layout: Layout) {
+  for index, path in layout.served.noodles {
+    points = curve(path, layout.span(index) else continue)
+    line(pen, points.map(point => point + Point { x: 0.03, y: 0.08 }), edge_width, shadow_color)
+    line(pen, points, edge_width, flavor_of(index).edge)
+    line(pen, points, noodle_width, flavor_of(index).color)
+    draw_shine(pen, points, flavor_of(index))
+  }
+
+  // Noodles weave, so no order of drawing suits every crossing. Each upper strand is drawn again.
+  for index, path in layout.served.noodles {
+    span = layout.span(index) else continue
+    for position, piece in path.pieces {
+      is_crossing = layout.before.noodles.count(noodle => noodle.touches(piece.square)) > 1
+      if is_crossing and layout.before.top_noodle(piece.square) == index {
+        draw_bridge(pen, path, span, F64(position), flavor_of(index))
+      }
+    }
+  }
+}
+
+// Each coat reaches a little further than the one below it, which hides the joins.
+fn draw_bridge(pen: Pen, path: Noodle, span: Span, center: F64, flavor: Flavor) {
+  pen.line_cap = :butt
+  for width in [0.52, 0.62, 0.72, 0.82] {
+    line(pen, stretch(path, span, center, 0.19), width, "rgb(50 10 0 / 0.11)")
+  }
+
+  line(pen, stretch(path, span, center, 0.36), edge_width, flavor.edge)
+  line(pen, stretch(path, span, center, 0.4), noodle_width, flavor.color)
+  draw_shine(pen, stretch(path, span, center, 0.5), flavor)
+  pen.line_cap = :round
+}
+
+// The curve within `reach` of `center`, as far as the noodle still covers it.
+fn stretch(path: Noodle, span: Span, center: F64, reach: F64) -> List<Point> {
+  part = Span { from: max(span.from, center - reach), to: min(span.to, center + reach) }
+  if part.from < part.to { curve(path, part) } else { [] }
+}
+
+fn draw_shine(pen: Pen, points: [Point], flavor: Flavor) {
+  line(pen, points.map(point => point - Point { x: 0.05, y: 0.06 }), 0.06, flavor.shine)
+}
