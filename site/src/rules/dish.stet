@@ -1,0 +1,18 @@
+// A puzzle with a name, and how an attempt at it is rated.
+import ./chef { Puzzle }
+import ./recipe { Recipe }
+import ./square { Square }
+
+pub data Dish { key name: Text, note: Text, puzzle: Puzzle }
+
+// The menu is a constant, so a mistake in one of its recipes stops the build.
+pub fn Dish.new(name: Str, note: Str, recipe: Recipe, forks: Str) -> Dish {
+  plate = recipe.cook() else panic("the recipe can't be read")
+  solution = forks.words().list().map(fork => Square.named(fork) else panic("no such square"))
+  Dish { name, note, puzzle: Puzzle { plate, solution } }
+}
+
+pub fn Dish.stars(self, twirls: Int) -> Int {
+  extra = twirls - @puzzle.par()
+  if extra <= 0 { 3 } else if extra == 1 { 2 } else { 1 }
+}

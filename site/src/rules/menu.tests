@@ -1,0 +1,35 @@
+import ./kitchen { has_clear_crossings }
+import ./meal { Meal }
+import ./plate { Plate }
+import ./solver { solve }
+
+expect Set.of(dishes.map(dish => dish.name)).size == dishes.size
+expect [2, 3, 4, 9].map(twirls => dishes[1].stars(twirls)) == [3, 2, 1, 1]
+
+test "each dish has clear crossings, and its solution ends in a mouthful" {
+  puzzle = dishes[each(0..dishes.size)].puzzle
+  expect has_clear_crossings(puzzle.plate.noodles)
+  expect puzzle.plate.toppings.all(topping => puzzle.plate.has_noodle(topping.square))
+
+  var meal = Meal(puzzle.plate)
+  for fork in puzzle.solution { expect meal.twirl(fork) }
+  expect meal.outcome() is :mouthful(_)
+}
+
+test "no dish can be finished under par" {
+  set_time_limit(10m)
+  for dish in dishes {
+    if dish.puzzle.par() > 1 {
+      expect solve(dish.puzzle.plate, dish.puzzle.par() - 1) == :out_of_reach
+    }
+  }
+}
+
+test "the notes that say what the olives cost are right" {
+  (name, with_olives, without) = each(("Puttanesca", 3, 1), ("Arrabbiata", 4, 2))
+  puzzle = (dishes.first_where(dish => dish.name == name) else panic("no such dish")).puzzle
+  plain =
+    Plate.serve(puzzle.plate.noodles, puzzle.plate.toppings.filter(it => it.kind == :meatball))
+  expect puzzle.par() == with_olives
+  expect solve(plain, with_olives) is :solved(forks) and forks.size == without
+}
