@@ -1,21 +1,17 @@
-import browser
-import ./picture/layout { Layout }
-import ./picture/scene { canvas_pixels, draw_scene }
-import ./rules/menu { dishes }
-
-fn paint(canvas: HTMLCanvasElement) {
-  pen = canvas.get_context("2d") else return
-  plate = dishes[0].puzzle.plate
-  draw_scene(pen, Layout.at_rest(plate, plate))
-}
+// One Twirl of Spaghetti: reel in noodles to gather the meatballs, and leave the olives behind.
+import ./card { Controls, Heading, Lengths }
+import ./stage { Stage }
 
 view Page() {
-  <canvas
-    width={canvas_pixels}
-    height={canvas_pixels}
-    style.width="100vmin"
-    role="img"
-    aria-label="The plate"
-    on.mount={paint(element)}
-  ></canvas>
+  <main class="light">
+    <header class="paper">
+      <h1>"One Twirl " <small>"of"</small> " Spaghetti"</h1>
+      <Heading/>
+    </header>
+    <div class="stage"><Stage/></div>
+    <aside class="paper">
+      <Controls/>
+      <Lengths/>
+    </aside>
+  </main>
 }

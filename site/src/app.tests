@@ -1,5 +1,56 @@
-import test_tabs { open_tab, role }
+import test_tabs { css }
+import ./diner { egg, meatball, olive, plate_label, shows, sit_down, text_of, tomato, twirl }
 
-test "the page shows a plate" with test_tabs {
-  expect open_tab("/").is_visible(role(:img, "The plate"))
+with test_tabs
+
+test "the picture has each topping in its square, and the upper strand at each crossing" {
+  tab = sit_down()
+  for name in ["C4", "G4", "F5"] { expect shows(tab, name, meatball) }
+  for name in ["H4", "F7"] { expect shows(tab, name, olive) }
+  expect shows(tab, "C5", egg) and not shows(tab, "C5", tomato)
+  expect shows(tab, "E2", tomato) and not shows(tab, "E2", egg)
+}
+
+test "a twirl moves the riders, shortens the noodle and is counted" {
+  tab = sit_down()
+  expect shows(tab, "F8", egg)
+  twirl(tab, "D4")
+  expect plate_label(tab) == "The plate. Meatballs: D4, E5, D4. Olives: H4, C7."
+  expect text_of(tab, ".sum") == "19 + 6 = 25 | 22 + 0 = 22"
+  expect text_of(tab, "#twirls") == "1"
+  expect text_of(tab, "#remark") == "The meatballs are in 2 squares. Gather them into one."
+  expect shows(tab, "C7", olive) and not shows(tab, "F8", egg)
+}
+
+test "Undo takes back one twirl, and Start over takes back them all" {
+  tab = sit_down()
+  twirl(tab, "D4 A6 H6")
+  tab.click("Undo")
+  expect text_of(tab, "#twirls, #par, .sum") == "2 | 1 | 19 + 6 = 25 | 18 + 4 = 22"
+  tab.click("Start over")
+  expect text_of(tab, "#twirls, .sum") == "0 | 25 + 0 = 25 | 22 + 0 = 22"
+  expect tab.is_disabled("Undo")
+}
+
+test "a bare square costs nothing, and says so" {
+  tab = sit_down()
+  twirl(tab, "I5")
+  expect text_of(tab, "#twirls, #remark") == "0 | There's no noodle at I5, so that didn't count."
+  expect tab.is_disabled("Undo")
+}
+
+test "an olive stops play until its twirl is undone" {
+  tab = sit_down()
+  twirl(tab, "C7 A6")
+  expect text_of(tab, "#twirls, #remark")
+    == "1 | An olive has joined a meatball at C7. Undo that twirl."
+  tab.click("Undo")
+  twirl(tab, "E5")
+  expect text_of(tab, "#remark") == "One mouthful, and not an olive in it."
+}
+
+test "the page fits a small phone" {
+  tab = sit_down()
+  tab.resize(320, 640)
+  expect not tab.overflows_horizontally(css("html"))
 }

@@ -1,0 +1,40 @@
+// Which square the player is pointing at. A press can slide to another square, and twirls where
+// it's let go.
+import ./game
+import ./picture/point { Point, picture_size, square_at }
+import ./rules/square { Square }
+
+pub var square: Square? = none
+
+// The id of the pointer that's down on the plate. Any other finger is ignored.
+var pressing: Int? = none
+
+pub fn press(event: PointerEvent) {
+  if event.button != 0 or @pressing is not none { return }
+  @pressing = event.id
+  @square = square_under(event)
+}
+
+pub fn follow(event: PointerEvent) {
+  if not is_other_finger(event) { @square = square_under(event) }
+}
+
+pub fn release(event: PointerEvent) {
+  if @pressing != event.id { return }
+  @pressing = none
+  if square_under(event) is some(fork) { game.twirl(fork) }
+}
+
+pub fn leave(event: PointerEvent) {
+  if is_other_finger(event) { return }
+  @pressing = none
+  @square = none
+}
+
+fn is_other_finger(event: PointerEvent) -> Bool { @pressing is some(id) and id != event.id }
+
+fn square_under(event: PointerEvent) -> Square? {
+  square_at(
+    Point { x: event.x / event.width - 0.5, y: event.y / event.height - 0.5 } * picture_size
+  )
+}

@@ -1,0 +1,37 @@
+import test_tabs { css }
+import ./diner { pixel_of, plate_label, point, sit_down, text_of }
+
+with test_tabs
+
+test "a press twirls where it's let go" {
+  tab = sit_down()
+  point(tab, "C7")
+  tab.pointer_down()
+  point(tab, "D4")
+  tab.pointer_up()
+  expect plate_label(tab).contains("Meatballs: D4, E5, D4.")
+}
+
+test "a press that's let go off the grid does nothing" {
+  tab = sit_down()
+  point(tab, "E5")
+  tab.pointer_down()
+  tab.point_at(css("#plate"), 5.0, 5.0)
+  tab.pointer_up()
+  expect text_of(tab, "#twirls") == "0"
+}
+
+test "a canceled touch and a second finger don't twirl, and the first finger does" {
+  tab = sit_down()
+  (x, y) = pixel_of(tab, "D4")
+  tab.finger_down(css("#plate"), x, y)
+  tab.cancel_touch()
+
+  tab.finger_down(css("#plate"), x, y)
+  (other_x, other_y) = pixel_of(tab, "C7")
+  tab.finger_down(css("#plate"), other_x, other_y, finger: 2)
+  tab.finger_up(finger: 2)
+  expect text_of(tab, "#twirls") == "0"
+  tab.finger_up()
+  expect plate_label(tab).contains("Meatballs: D4, E5, D4.")
+}

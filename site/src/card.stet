@@ -1,0 +1,56 @@
+// The card beside the plate, with the dish's name, the score and the buttons.
+import icons { Icon }
+import ./game
+import ./picture/flavor { flavor_of }
+import ./words { Remark }
+
+live remark = match game.missed {
+  some(square) => Remark { text: "There's no noodle at {square.name()}, so that didn't count." }
+  none => words.progress(game.meal)
+}
+
+pub view Heading() {
+  <hgroup class="dish">
+    <h2>{game.dish.name}</h2>
+    <p>{game.dish.note}</p>
+  </hgroup>
+}
+
+pub view Controls() {
+  <div class="score">
+    <dl>
+      <div><dt>"Twirls"</dt><dd id="twirls">{game.meal.twirls}</dd></div>
+      <div><dt>"Par"</dt><dd id="par">{game.dish.puzzle.par()}</dd></div>
+    </dl>
+    <p id="remark" role="status" class.trouble={@remark.is_trouble}>{@remark.text}</p>
+  </div>
+  <div class="buttons">
+    <button class.primary={@remark.is_trouble} disabled={not game.can_undo} on.click={game.take_back()}>
+      <Icon name={icons.undo_2}/>"Undo"
+    </button>
+    <button disabled={not game.can_undo} on.click={game.start_over()}>
+      <Icon name={icons.rotate_ccw}/>"Start over"
+    </button>
+  </div>
+}
+
+// Each bar keeps its length, while the solid part that's on the plate turns into the wound part.
+pub view Lengths() {
+  live longest = game.meal.plate.noodles.map(noodle => noodle.length).max() else 1
+
+  <section class="lengths">
+    <h3>"Noodles" <small>"on the plate + on the fork"</small></h3>
+    <ul>
+      for index, noodle in game.meal.plate.noodles key index {
+        <li>
+          <span>{flavor_of(index).label}</span>
+          <span class="bar" style.color={flavor_of(index).color}>
+            <span class="lying" style.width="{100 * noodle.pieces.size / @longest}%"></span>
+            <span class="wound" style.width="{100 * noodle.wound / @longest}%"></span>
+          </span>
+          <span class="sum">"{noodle.pieces.size} + {noodle.wound} = {noodle.length}"</span>
+        </li>
+      }
+    </ul>
+  </section>
+}

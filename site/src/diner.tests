@@ -1,0 +1,45 @@
+// What a person does at the table, for the page tests to share.
+import test_tabs { BrowserTab, TestColor, css, open_tab }
+import ./rules/kitchen { at }
+
+pub fn sit_down() -> BrowserTab { open_tab("/") }
+
+// The middle of a square, in pixels from the canvas's corner.
+pub fn pixel_of(tab: BrowserTab, name: Str) -> (F64, F64) {
+  scale = tab.bounding_box(css("#plate")).width / 12.6
+  ((F64(at(name).column) + 2.3) * scale, (F64(at(name).row) + 2.3) * scale)
+}
+
+pub fn point(tab: BrowserTab, name: Str) {
+  (x, y) = pixel_of(tab, name)
+  tab.point_at(css("#plate"), x, y)
+}
+
+pub fn twirl(tab: BrowserTab, names: Str) {
+  for name in names.words() {
+    point(tab, name)
+    tab.pointer_down()
+    tab.pointer_up()
+  }
+}
+
+pub fn text_of(tab: BrowserTab, selector: Str) -> Text { tab.texts(css(selector)).join(" | ") }
+
+pub fn plate_label(tab: BrowserTab) -> Text { tab.attribute(css("#plate"), "aria-label") else "" }
+
+// Whether this color, such as "#f6cb5a", is painted near the middle of a square.
+pub fn shows(tab: BrowserTab, name: Str, color: Str) -> Bool {
+  (x, y) = pixel_of(tab, name)
+  for (right, down) in [(0.0, 0.0), (4.0, 4.0), (-4.0, -4.0), (4.0, -4.0), (-4.0, 4.0), (0.0, -7.0), (-7.0, 0.0)] {
+    if hex(tab.color_at(css("#plate"), x + right, y + down)) == color { return true }
+  }
+
+  false
+}
+
+fn hex(color: TestColor) -> Text { "#{color.r.hex(2)}{color.g.hex(2)}{color.b.hex(2)}" }
+
+pub const egg = "#f6cb5a"
+pub const tomato = "#f07f45"
+pub const meatball = "#cf3620"
+pub const olive = "#97ad35"
