@@ -13,7 +13,7 @@
 }
 
 /* The tablecloth. */
-body {
+main {
   background:
     repeating-linear-gradient(45deg, rgb(255 255 255 / 0.08) 0 2px, transparent 2px 4px),
     repeating-linear-gradient(0deg, var(--check) 0 40px, transparent 40px 80px),
@@ -35,7 +35,7 @@ main {
 #plate {
   display: block;
   width: 100%;
-  height: auto;
+  aspect-ratio: 1;
   cursor: pointer;
   touch-action: pinch-zoom;
   user-select: none;
@@ -53,6 +53,7 @@ main {
 }
 
 h1 {
+  margin: 0;
   padding-bottom: 0.35em;
   border-bottom: 4px double var(--rule);
   color: var(--sauce);
@@ -64,11 +65,13 @@ h1 {
   small { color: inherit; font-size: 0.7em; font-weight: 400 }
 }
 
+h2, h3 { font-family: var(--font-heading) }
+
 .dish {
   text-align: center;
 
   h2 { color: var(--cobalt); font-size: 1.4rem; font-weight: 700 }
-  p { min-height: 2lh; text-wrap: balance }
+  p { min-height: 2lh; color: var(--foreground); text-wrap: balance }
 }
 
 .score {
@@ -122,7 +125,7 @@ h1 {
   .wound { background: repeating-linear-gradient(110deg, currentColor 0 3px, transparent 3px 5px) }
 }
 
-/* On a wide screen the halves join up beside the plate. */
+/* On a wide screen the halves are stacked beside the plate. */
 @media (min-width: 44rem) and (min-aspect-ratio: 1/1) {
   main {
     grid-template: 1fr auto auto 1fr / minmax(0, 100dvh) 23rem;
@@ -133,7 +136,7 @@ h1 {
 
   .stage { grid-area: 1 / 1 / 5; align-self: center; position: sticky; inset-block: 0 }
   .paper { gap: 0.9rem; margin: 0; padding: 1.25rem }
-  header.paper { grid-area: 2 / 2; padding-bottom: 0; border-radius: 6px 6px 0 0 }
-  aside.paper { grid-area: 3 / 2; border-radius: 0 0 6px 6px; clip-path: inset(0 -2rem -2rem) }
+  header.paper { grid-area: 2 / 2; margin-block: 0.75rem }
+  aside.paper { grid-area: 3 / 2; margin-bottom: 0.75rem }
   h1 { font-size: 1.85rem }
 }

@@ -1,4 +1,4 @@
-import test_tabs { css }
+import test_tabs { css, wait }
 import ./diner { egg, meatball, olive, plate_label, shows, sit_down, text_of, tomato, twirl }
 
 with test_tabs
@@ -47,6 +47,26 @@ test "an olive stops play until its twirl is undone" {
   tab.click("Undo")
   twirl(tab, "E5")
   expect text_of(tab, "#remark") == "One mouthful, and not an olive in it."
+}
+
+test "a double click is one twirl, and its riders take time to arrive" {
+  tab = sit_down(is_animated: true)
+  twirl(tab, "D4 D4")
+  expect shows(tab, "F7", olive)
+  wait(2s)
+  expect shows(tab, "C7", olive) and not shows(tab, "F7", olive)
+  expect text_of(tab, "#twirls") == "1"
+}
+
+test "Undo in the middle of a twirl puts the picture back at once" {
+  tab = sit_down(is_animated: true)
+  twirl(tab, "E5")
+  wait(800ms)
+  expect not shows(tab, "F7", olive)
+  tab.click("Undo")
+  expect shows(tab, "F7", olive)
+  wait(200ms)
+  expect shows(tab, "F7", olive) and shows(tab, "C4", meatball)
 }
 
 test "the page fits a small phone" {

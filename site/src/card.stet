@@ -6,6 +6,7 @@ import ./words { Remark }
 
 live remark = match game.missed {
   some(square) => Remark { text: "There's no noodle at {square.name()}, so that didn't count." }
+  none if game.is_winding => Remark { text: "Twirling…" }
   none => words.progress(game.meal)
 }
 

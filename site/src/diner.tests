@@ -2,7 +2,13 @@
 import test_tabs { BrowserTab, TestColor, css, open_tab }
 import ./rules/kitchen { at }
 
-pub fn sit_down() -> BrowserTab { open_tab("/") }
+// Most tests ask for reduced motion, so that a twirl is over at once.
+pub fn sit_down(is_animated: Bool = false) -> BrowserTab {
+  tab = open_tab("/")
+  tab.set_reduced_motion(not is_animated)
+  tab.set_frame_rate(20)
+  tab
+}
 
 // The middle of a square, in pixels from the canvas's corner.
 pub fn pixel_of(tab: BrowserTab, name: Str) -> (F64, F64) {

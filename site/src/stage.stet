@@ -2,26 +2,37 @@
 import browser
 import ./aim
 import ./game
-import ./picture/layout { Layout }
-import ./picture/scene { canvas_pixels, draw_scene }
+import ./picture/scene { Scene, draw_scene }
 import ./words
 
-live scene = Layout.at_rest(game.dish.puzzle.plate, game.meal.plate)
+live scene = Scene { served: game.dish.puzzle.plate, plate: game.meal.plate, motion: game.motion }
+
+// How many of the screen's own pixels the canvas covers, each way.
+var pixels = 0
+
+fn measure(canvas: HTMLCanvasElement) {
+  @pixels = (F64(canvas.client_width) * window.device_pixel_ratio).to_int_clamped(1, 4096)
+}
 
 fn keep_painted(canvas: HTMLCanvasElement) {
   pen = canvas.get_context("2d") else return
+  measure(canvas)
+  ResizeObserver(_ => measure(canvas)).observe(canvas)
   loop {
-    painted = @scene
+    (painted, size) = (@scene, @pixels)
+    if canvas.width != size {
+      canvas.width = size
+      canvas.height = size
+    }
+
     draw_scene(pen, painted)
-    await until @scene != painted
+    await until @scene != painted or @pixels != size
   }
 }
 
 pub view Stage() {
   <canvas
     id="plate"
-    width={canvas_pixels}
-    height={canvas_pixels}
     role="img"
     aria-label="The plate. {words.toppings(game.meal.plate)}"
     on.mount={await keep_painted(element)}

@@ -1,24 +1,47 @@
-// Paints the whole picture, from the bottom up.
+// Everything that the picture depends on, and the order in which it's painted.
 import browser
+import ../rules/meal { outcome_of }
+import ../rules/plate { Plate }
 import ./crockery { draw_crockery }
+import ./fork { draw_fork }
 import ./layout { Layout }
+import ./motion { Motion, raised, resting }
+import ./mouthful { draw_glory, draw_speared_meatballs }
 import ./paint { Pen }
 import ./point { picture_size }
 import ./strands { draw_noodles, draw_sauce }
 import ./toppings { draw_toppings }
 
-// The canvas has this many pixels each way, which is sharp on a dense screen. CSS scales it to fit.
-pub const canvas_pixels = 1512
+pub data Scene { served: Plate, plate: Plate, motion: Motion? = none }
 
-pub fn draw_scene(pen: Pen, layout: Layout) {
-  pen.reset()
-  pen.translate(canvas_pixels / 2, canvas_pixels / 2)
-  pen.scale(F64(canvas_pixels) / picture_size, F64(canvas_pixels) / picture_size)
-  pen.line_cap = :round
-  pen.line_join = :round
+pub fn Scene.layout(self) -> Layout { @motion?.layout(@served) else Layout.at_rest(@served, @plate) }
 
+pub fn draw_scene(pen: Pen, scene: Scene) {
+  layout = scene.layout()
+  is_eaten = outcome_of(scene.plate) is :mouthful(_)
+  pose = scene.motion?.pose() else (if is_eaten { raised } else { resting })
+  lift = scene.motion?.lift() else (if is_eaten { 1.0 } else { 0.0 })
+
+  start_picture(pen)
   draw_crockery(pen)
   draw_sauce(pen, layout)
   draw_noodles(pen, layout)
-  draw_toppings(pen, layout)
+  draw_toppings(pen, layout, :olive)
+  if lift > 0.0 {
+    draw_glory(pen, pose.tines, lift)
+    draw_fork(pen, pose, layout.before)
+    draw_speared_meatballs(pen, pose, scene.plate, lift)
+  } else {
+    draw_toppings(pen, layout, :meatball)
+    draw_fork(pen, pose, layout.before)
+  }
+}
+
+fn start_picture(pen: Pen) {
+  pixels = F64(pen.canvas.width)
+  pen.reset()
+  pen.translate(pixels / 2.0, pixels / 2.0)
+  pen.scale(pixels / picture_size, pixels / picture_size)
+  pen.line_cap = :round
+  pen.line_join = :round
 }

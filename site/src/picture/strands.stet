@@ -12,8 +12,8 @@ const edge_width = 0.39
 pub fn draw_sauce(pen: Pen, layout: Layout) {
   for path in layout.served.noodles {
     trail = curve(path, Span { from: 0.0, to: F64(path.pieces.size - 1) })
-    line(pen, trail, 0.3, "rgb(225 80 30 / 0.09)")
-    line(pen, trail, 0.09, "rgb(215 60 25 / 0.12)")
+    line(pen, trail, 0.3, "rgb(225 80 30 / 0.17)")
+    line(pen, trail, 0.09, "rgb(215 60 25 / 0.2)")
     for index in 0..path.pieces.size by 2 {
       spot = along(path, F64(index))
       scatter = 7.0 * spot.x + 13.0 * spot.y

@@ -1,11 +1,13 @@
 // Meatballs and olives.
+import ../rules/plate { Kind }
 import ./layout { Layout }
 import ./paint { Pen, disc, oval, shadow_color }
 import ./point { Point, polar }
 
-pub fn draw_toppings(pen: Pen, layout: Layout) {
+pub fn draw_toppings(pen: Pen, layout: Layout, kind: Kind) {
   for index, topping in layout.before.toppings {
-    match topping.kind {
+    if topping.kind != kind { continue }
+    match kind {
       :meatball => draw_meatball(pen, layout.topping_center(index), index)
       :olive => draw_olive(pen, layout.topping_center(index), index)
     }
