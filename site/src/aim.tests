@@ -1,5 +1,5 @@
 import test_tabs { css }
-import ./diner { pixel_of, plate_label, point, sit_down, text_of }
+import ./diner { egg, pixel_of, plate_label, point, shows, sit_down, text_of }
 
 with test_tabs
 
@@ -34,4 +34,13 @@ test "a canceled touch and a second finger don't twirl, and the first finger doe
   expect text_of(tab, "#twirls") == "0"
   tab.finger_up()
   expect plate_label(tab).contains("Meatballs: D4, E5, D4.")
+}
+
+test "pointing fades the ends that would be reeled in, until the pointer leaves" {
+  tab = sit_down()
+  point(tab, "E5")
+  expect not shows(tab, "G8", egg) and shows(tab, "G7", egg)
+  expect not shows(tab, "C2", egg) and shows(tab, "D2", egg)
+  tab.hover(css("h1"))
+  expect shows(tab, "G8", egg) and text_of(tab, "#twirls") == "0"
 }

@@ -74,6 +74,15 @@ pub fn Layout.topping_center(self, topping: Int) -> Point {
   along(path, mix(distance_to(path, from), distance_to(path, to), @progress)) + jostle
 }
 
+// The curve that a topping follows in this pull, which is empty if it stays where it is.
+pub fn Layout.ride(self, topping: Int) -> List<Point> {
+  from = @before.toppings[topping].square
+  to = @after.toppings[topping].square
+  if from == to { return [] }
+  path = @served.noodles[@before.top_noodle(from) else panic("only a noodle moves a topping")]
+  curve(path, Span { from: distance_to(path, from), to: distance_to(path, to) })
+}
+
 // Toppings that share a square huddle round its middle, so that they can still be counted.
 pub fn heap_offset(plate: Plate, topping: Int) -> Point {
   square = plate.toppings[topping].square

@@ -2,9 +2,11 @@
 import browser
 import ../rules/meal { outcome_of }
 import ../rules/plate { Plate }
+import ../rules/square { Square }
 import ./crockery { draw_crockery }
 import ./fork { draw_fork }
 import ./layout { Layout }
+import ./marks { draw_aim, draw_lost_ends, draw_routes, draw_warning }
 import ./motion { Motion, raised, resting }
 import ./mouthful { draw_glory, draw_speared_meatballs }
 import ./paint { Pen }
@@ -12,20 +14,24 @@ import ./point { picture_size }
 import ./strands { draw_noodles, draw_sauce }
 import ./toppings { draw_toppings }
 
-pub data Scene { served: Plate, plate: Plate, motion: Motion? = none }
+pub data Scene { served: Plate, plate: Plate, motion: Motion? = none, aim: Square? = none }
 
 pub fn Scene.layout(self) -> Layout { @motion?.layout(@served) else Layout.at_rest(@served, @plate) }
 
 pub fn draw_scene(pen: Pen, scene: Scene) {
   layout = scene.layout()
-  is_eaten = outcome_of(scene.plate) is :mouthful(_)
+  outcome = outcome_of(scene.plate)
+  is_eaten = outcome is :mouthful(_)
   pose = scene.motion?.pose() else (if is_eaten { raised } else { resting })
   lift = scene.motion?.lift() else (if is_eaten { 1.0 } else { 0.0 })
 
   start_picture(pen)
   draw_crockery(pen)
   draw_sauce(pen, layout)
+  if scene.aim is some(fork) { draw_aim(pen, layout, fork) }
   draw_noodles(pen, layout)
+  if scene.aim is some(fork) { draw_lost_ends(pen, scene.served, scene.plate, fork) }
+  if scene.motion is none and outcome is :spoiled(square) { draw_warning(pen, square) }
   draw_toppings(pen, layout, :olive)
   if lift > 0.0 {
     draw_glory(pen, pose.tines, lift)
@@ -33,6 +39,7 @@ pub fn draw_scene(pen: Pen, scene: Scene) {
     draw_speared_meatballs(pen, pose, scene.plate, lift)
   } else {
     draw_toppings(pen, layout, :meatball)
+    if scene.aim is some(fork) { draw_routes(pen, scene.served, scene.plate, fork) }
     draw_fork(pen, pose, layout.before)
   }
 }

@@ -1,0 +1,76 @@
+// What's drawn over the plate to help the player plan.
+import browser
+import ../rules/meal { after_pulls, pulls_per_twirl, twirled }
+import ../rules/plate { Plate }
+import ../rules/square { Square }
+import ./layout { Layout, Span, curve, distance_to }
+import ./paint { Pen, disc, line, ring, stroke, trace_tile }
+import ./point { Point, center_of, polar }
+
+const aim_color = "#2b4f9c"
+const halo_color = "#b5cdf7"
+const warning_color = "#d6220c"
+
+// Lights up the square, and the noodles that a fork there would catch. It goes under the noodles.
+pub fn draw_aim(pen: Pen, layout: Layout, fork: Square) {
+  for index, noodle in layout.before.noodles {
+    if noodle.touches(fork) and layout.span(index) is some(span) {
+      line(pen, curve(layout.served.noodles[index], span), 0.64, halo_color)
+    }
+  }
+
+  trace_tile(pen, center_of(fork))
+  pen.fill_style = halo_color
+  pen.fill()
+  stroke(pen, 0.07, aim_color)
+}
+
+// Fades the pieces that a twirl would reel in.
+pub fn draw_lost_ends(pen: Pen, served: Plate, plate: Plate, fork: Square) {
+  pen.line_cap = :butt
+  for index, kept in twirled(plate, fork).noodles {
+    path = served.noodles[index]
+    for piece in plate.noodles[index].pieces {
+      if kept.touches(piece.square) { continue }
+      center = distance_to(path, piece.square)
+
+      // A strand that lies across this one keeps its color.
+      gap = if plate.top_noodle(piece.square) == index { 0.0 } else { 0.2 }
+      for side in [-1.0, 1.0] {
+        half = Span { from: center + side * gap, to: center + side * 0.5 }
+        line(pen, curve(path, half), 0.5, "{halo_color}a8")
+      }
+    }
+  }
+
+  pen.line_cap = :round
+}
+
+// Draws each rider's way, with a dot where the twirl would leave it.
+pub fn draw_routes(pen: Pen, served: Plate, plate: Plate, fork: Square) {
+  routes = List.filled_by(plate.toppings.size, index => route_of(served, plate, fork, index))
+  colors =
+    plate.toppings.map(topping => if topping.kind == :meatball { "#6b3016" } else { "#56780c" })
+  for route in routes { line(pen, route, 0.14, "white") }
+  for index, route in routes { line(pen, route, 0.07, colors[index]) }
+  for index, route in routes {
+    landing = route.last() else continue
+    radius = if plate.toppings[index].kind == :meatball { 0.2 } else { 0.13 }
+    disc(pen, landing, radius + 0.04, "white")
+    disc(pen, landing, radius, colors[index])
+  }
+}
+
+// The route starts at the topping's edge, so as not to cover it.
+fn route_of(served: Plate, plate: Plate, fork: Square, topping: Int) -> List<Point> {
+  stages = List.filled_by(pulls_per_twirl, pulls => after_pulls(plate, fork, pulls))
+  route =
+    stages.flat_map(before => Layout { served, before, after: before.pulled(fork) }.ride(topping))
+  route[min(4, route.size)..]
+}
+
+// Rings the square where an olive has spoiled the meal.
+pub fn draw_warning(pen: Pen, square: Square) {
+  disc(pen, center_of(square), 0.85, "rgb(255 70 40 / 0.25)")
+  ring(pen, center_of(square), 0.85, 0.08, warning_color)
+}
