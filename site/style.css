@@ -125,6 +125,61 @@ h2, h3 { font-family: var(--font-heading) }
   .wound { background: repeating-linear-gradient(110deg, currentColor 0 3px, transparent 3px 5px) }
 }
 
+.stars {
+  display: inline-flex;
+  color: #c4b694;
+
+  span { display: flex }
+  .earned { color: #c98a0a }
+  .earned svg { fill: #f6c340 }
+}
+
+.verdict {
+  position: absolute;
+  inset: auto 0 6%;
+  width: min(21rem, 90%);
+  margin: auto;
+  text-align: center;
+
+  h2 { display: flex; align-items: center; justify-content: center; gap: 0.6rem }
+  h2 { color: var(--sauce); font-size: 1.6rem; font-style: italic }
+
+  @media (prefers-reduced-motion: no-preference) { animation: rise 0.3s ease-out }
+}
+
+@keyframes rise { from { opacity: 0; translate: 0 1rem } }
+
+dialog {
+  background: var(--paper);
+
+  header { display: flex; align-items: center; justify-content: space-between; gap: 1rem }
+  h2 { color: var(--sauce); font-size: 1.6rem; font-style: italic }
+}
+
+dialog.menu { width: 44rem }
+
+.choices {
+  display: grid;
+  grid-template-columns: repeat(4, minmax(0, 1fr));
+  gap: 0.25rem;
+
+  @media (max-width: 36rem) { grid-template-columns: repeat(2, minmax(0, 1fr)) }
+}
+
+.choice {
+  display: grid;
+  justify-items: center;
+  justify-content: stretch;
+  gap: 0;
+  padding: 0.4rem;
+  border-radius: 8px;
+
+  canvas { width: 100%; max-width: 140px }
+  strong { color: var(--cobalt); font: 700 1.05rem var(--font-heading) }
+  small { display: flex; align-items: center; gap: 0.4rem }
+  &:hover, &[aria-current="true"] { background: #f3e6c6 }
+}
+
 /* On a wide screen the halves are stacked beside the plate. */
 @media (min-width: 44rem) and (min-aspect-ratio: 1/1) {
   main {

@@ -26,7 +26,11 @@ pub view Controls() {
     <p id="remark" role="status" class.trouble={@remark.is_trouble}>{@remark.text}</p>
   </div>
   <div class="buttons">
-    <button class.primary={@remark.is_trouble} disabled={not game.can_undo} on.click={game.take_back()}>
+    <button
+      class.primary={@remark.is_trouble}
+      disabled={not game.can_undo}
+      on.click={game.take_back()}
+    >
       <Icon name={icons.undo_2}/>"Undo"
     </button>
     <button disabled={not game.can_undo} on.click={game.start_over()}>

@@ -29,6 +29,11 @@ pub fn twirl(tab: BrowserTab, names: Str) {
   }
 }
 
+pub fn choose(tab: BrowserTab, dish: Str) {
+  tab.click("Menu")
+  tab.click(css(".choice strong", text: dish))
+}
+
 pub fn text_of(tab: BrowserTab, selector: Str) -> Text { tab.texts(css(selector)).join(" | ") }
 
 pub fn plate_label(tab: BrowserTab) -> Text { tab.attribute(css("#plate"), "aria-label") else "" }
@@ -36,7 +41,9 @@ pub fn plate_label(tab: BrowserTab) -> Text { tab.attribute(css("#plate"), "aria
 // Whether this color, such as "#f6cb5a", is painted near the middle of a square.
 pub fn shows(tab: BrowserTab, name: Str, color: Str) -> Bool {
   (x, y) = pixel_of(tab, name)
-  for (right, down) in [(0.0, 0.0), (4.0, 4.0), (-4.0, -4.0), (4.0, -4.0), (-4.0, 4.0), (0.0, -7.0), (-7.0, 0.0)] {
+  for (right, down) in [
+    (0.0, 0.0), (4.0, 4.0), (-4.0, -4.0), (4.0, -4.0), (-4.0, 4.0), (0.0, -7.0), (-7.0, 0.0),
+  ] {
     if hex(tab.color_at(css("#plate"), x + right, y + down)) == color { return true }
   }
 

@@ -1,11 +1,17 @@
 // The dish on the table, and the player's progress through it.
+import storage
 import extra/undo { History }
 import ./picture/motion { Motion }
+import ./rules/dish { Dish }
 import ./rules/meal { Meal }
 import ./rules/menu { dishes }
+import ./rules/scores { Scores }
 import ./rules/square { Square }
 
-pub var dish = dishes[0]
+live saved = storage.slot("scores", Scores {})
+pub live scores = @saved.value
+
+pub var dish = dishes.first_where(it => @scores.stars(it) == 0) else dishes[0]
 pub var meal = Meal(@dish.puzzle.plate)
 var history = History<Meal>.new()
 
@@ -16,6 +22,7 @@ pub var motion: Motion? = none
 pub var missed: Square? = none
 
 pub live outcome = @meal.outcome()
+pub live next_dish = dishes.get((dishes.find(@dish) else dishes.size) + 1)
 pub live is_winding = @motion?.is_winding() else false
 pub live can_undo = @history.can_undo()
 
@@ -32,11 +39,14 @@ pub fn twirl(fork: Square) {
 
   @history.record(before)
   settle()
+  if @outcome is :mouthful(_) { save_score(@dish.name, @meal.twirls) }
   if not Window.matches_media("(prefers-reduced-motion: reduce)") {
     mouthful = if @outcome is :mouthful(square) { some(square) } else { none }
     play_out(Motion { start: before.plate, fork, mouthful })
   }
 }
+
+fn save_score(name: Str, twirls: Int) { @saved.change(it => it.record(name, twirls)) }
 
 action play_out(first: Motion) {
   restart if running
@@ -60,6 +70,11 @@ pub fn start_over() {
   @meal = Meal(@dish.puzzle.plate)
   @history.clear()
   settle()
+}
+
+pub fn serve(take ordered: Dish) {
+  @dish = ordered
+  start_over()
 }
 
 // Drops whatever was about the plate as it used to be.

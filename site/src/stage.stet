@@ -5,7 +5,12 @@ import ./game
 import ./picture/scene { Scene, draw_scene }
 import ./words
 
-live scene = Scene { served: game.dish.puzzle.plate, plate: game.meal.plate, motion: game.motion, aim: if game.can_twirl { aim.square } else { none } }
+live scene = Scene {
+  served: game.dish.puzzle.plate,
+  plate: game.meal.plate,
+  motion: game.motion,
+  aim: if game.can_twirl { aim.square } else { none },
+}
 
 // How many of the screen's own pixels the canvas covers, each way.
 var pixels = 0

@@ -16,8 +16,16 @@ pub data Remark { text: Text, is_trouble: Bool = false }
 pub fn progress(meal: Meal) -> Remark {
   match meal.outcome() {
     :mouthful(_) => Remark { text: "One mouthful, and not an olive in it." }
-    :spoiled(square) => Remark { text: "An olive has joined a meatball at {square.name()}. Undo that twirl.", is_trouble: true }
-    :scattered if not are_linked(meal.plate) => Remark { text: "The noodles no longer link the meatballs. Undo, or start over.", is_trouble: true }
-    :scattered => Remark { text: "The meatballs are in {Set.of(squares_of(meal.plate, :meatball)).size} squares. Gather them into one." }
+    :spoiled(square) => Remark {
+      text: "An olive has joined a meatball at {square.name()}. Undo that twirl.",
+      is_trouble: true,
+    }
+    :scattered if not are_linked(meal.plate) => Remark {
+      text: "The noodles no longer link the meatballs. Undo, or start over.",
+      is_trouble: true,
+    }
+    :scattered => Remark {
+      text: "The meatballs are in {Set.of(squares_of(meal.plate, :meatball)).size} squares. Gather them into one.",
+    }
   }
 }

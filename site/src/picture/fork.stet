@@ -11,7 +11,11 @@ import ./point { Point, mix }
 pub data Pose { tines: Point, lean: F64, spin: F64 = 0.0, size: F64 = 1.0 }
 
 pub fn Pose.toward(self, other: Pose, share: F64) -> Pose {
-  Pose { tines: @tines.toward(other.tines, share), lean: mix(@lean, other.lean, share), size: mix(@size, other.size, share) }
+  Pose {
+    tines: @tines.toward(other.tines, share),
+    lean: mix(@lean, other.lean, share),
+    size: mix(@size, other.size, share),
+  }
 }
 
 pub fn draw_fork(pen: Pen, pose: Pose, plate: Plate) {

@@ -64,8 +64,9 @@ pub fn draw_routes(pen: Pen, served: Plate, plate: Plate, fork: Square) {
 // The route starts at the topping's edge, so as not to cover it.
 fn route_of(served: Plate, plate: Plate, fork: Square, topping: Int) -> List<Point> {
   stages = List.filled_by(pulls_per_twirl, pulls => after_pulls(plate, fork, pulls))
-  route =
-    stages.flat_map(before => Layout { served, before, after: before.pulled(fork) }.ride(topping))
+  route = stages.flat_map(
+    before => Layout { served: copy served, before, after: before.pulled(fork) }.ride(topping)
+  )
   route[min(4, route.size)..]
 }
 

@@ -16,7 +16,9 @@ import ./toppings { draw_toppings }
 
 pub data Scene { served: Plate, plate: Plate, motion: Motion? = none, aim: Square? = none }
 
-pub fn Scene.layout(self) -> Layout { @motion?.layout(@served) else Layout.at_rest(@served, @plate) }
+pub fn Scene.layout(self) -> Layout {
+  @motion?.layout(@served) else Layout.at_rest(@served, @plate)
+}
 
 pub fn draw_scene(pen: Pen, scene: Scene) {
   layout = scene.layout()
@@ -42,6 +44,15 @@ pub fn draw_scene(pen: Pen, scene: Scene) {
     if scene.aim is some(fork) { draw_routes(pen, scene.served, scene.plate, fork) }
     draw_fork(pen, pose, layout.before)
   }
+}
+
+pub fn draw_thumbnail(pen: Pen, plate: Plate) {
+  layout = Layout.at_rest(plate, plate)
+  start_picture(pen)
+  draw_crockery(pen)
+  draw_noodles(pen, layout)
+  draw_toppings(pen, layout, :olive)
+  draw_toppings(pen, layout, :meatball)
 }
 
 fn start_picture(pen: Pen) {

@@ -1,0 +1,44 @@
+// The menu, with a picture of each dish and the stars that it has earned.
+import browser
+import widgets/dialog { Dialog }
+import ./game
+import ./picture/scene { draw_thumbnail }
+import ./rules/dish { Dish }
+import ./rules/menu { dishes }
+import ./stars { Stars }
+
+pub view MenuDialog(on.close) {
+  live earned = dishes.sum(dish => game.scores.stars(dish))
+
+  fn order(dish: Dish) {
+    // Choosing the dish that's being eaten shouldn't throw its twirls away.
+    if dish.name != game.dish.name or game.outcome != :scattered { game.serve(dish) }
+    on.close()
+  }
+
+  <Dialog class="menu" aria-label="The menu" on.close={on.close()}>
+    <header>
+      <h2>"The menu"</h2>
+      <p id="earned">"{@earned} of {3 * dishes.size} stars"</p>
+      <button on.click={on.close()}>"Close"</button>
+    </header>
+    <div class="choices">
+      for dish in dishes { <Choice dish={dish} on.choose={order(dish)}/> }
+    </div>
+  </Dialog>
+}
+
+view Choice(dish: Dish, on.choose) {
+  <button class="plain choice" aria-current={dish.name == game.dish.name} on.click={on.choose()}>
+    <canvas
+      width="280"
+      height="280"
+      aria-hidden="true"
+      on.mount={
+        if element.get_context("2d") is some(pen) { draw_thumbnail(pen, dish.puzzle.plate) }
+      }
+    ></canvas>
+    <strong>{dish.name}</strong>
+    <small>"Par {dish.puzzle.par()} " <Stars count={game.scores.stars(dish)}/></small>
+  </button>
+}
