@@ -2,7 +2,7 @@
 // it's let go.
 import ./game
 import ./picture/point { Point, picture_size, square_at }
-import ./rules/square { Square }
+import ./rules/square { Direction, Square, middle }
 
 pub var square: Square? = none
 
@@ -29,6 +29,27 @@ pub fn leave(event: PointerEvent) {
   if is_other_finger(event) { return }
   @pressing = none
   @square = none
+}
+
+table direction_of(key: Str) -> Direction? {
+  "ArrowUp"    => :up
+  "ArrowRight" => :right
+  "ArrowDown"  => :down
+  "ArrowLeft"  => :left
+  else         => none
+}
+
+pub fn steer(event: KeyEvent) {
+  direction = direction_of(event.key) else return
+  if event.alt or event.ctrl or event.meta { return }
+  event.prevent_default()
+  next = @square?.step(direction) else middle
+  if next.is_on_plate() { @square = next }
+  Window.focus("plate")
+}
+
+pub fn confirm(event: KeyEvent) {
+  if not event.repeat and @square is some(fork) { game.twirl(fork) }
 }
 
 fn is_other_finger(event: PointerEvent) -> Bool { @pressing is some(id) and id != event.id }

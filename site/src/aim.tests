@@ -44,3 +44,32 @@ test "pointing fades the ends that would be reeled in, until the pointer leaves"
   tab.hover(css("h1"))
   expect shows(tab, "G8", egg) and text_of(tab, "#twirls") == "0"
 }
+
+test "the arrows aim from the middle, stop at the rim, and say what's there" {
+  tab = sit_down()
+  tab.press("left")
+  expect text_of(tab, "#aimed") == "E5: Egg noodle"
+  for _ in 0..2 { tab.press("left") }
+  expect text_of(tab, "#aimed") == "C5: Egg noodle over Tomato noodle"
+  tab.press("up")
+  expect text_of(tab, "#aimed") == "C4: meatball over Egg noodle"
+  for _ in 0..5 { tab.press("up") }
+  expect text_of(tab, "#aimed") == "C1: bare plate"
+}
+
+test "a dish can be played with keys alone" {
+  tab = sit_down()
+  for key in ["left", "left", "space"] { tab.press(key) }
+  expect text_of(tab, "#twirls") == "1"
+  for key in [each("z", "r"), "right", "enter"] { tab.press(key) }
+  expect text_of(tab, "#twirls") == "1" and tab.is_focused("Next dish")
+}
+
+test "keys leave the plate alone while a dialog is open" {
+  tab = sit_down()
+  for key in ["left", "left", "up", "enter", each("?", "m"), "z", "left"] { tab.press(key) }
+  expect tab.count(css("dialog")) == 1
+  tab.press("escape")
+  expect tab.count(css("dialog")) == 0
+  expect text_of(tab, "#aimed, #twirls") == "D4: meatball over meatball over Egg noodle | 1"
+}

@@ -1,15 +1,34 @@
 // One Twirl of Spaghetti: reel in noodles to gather the meatballs, and leave the olives behind.
 import icons { Icon }
+import widgets/shortcuts
+import ./aim
 import ./card { Controls, Heading, Lengths }
+import ./commands { Action, commands }
 import ./game
+import ./help_dialog { HelpDialog }
 import ./menu_dialog { MenuDialog }
 import ./stage { Stage }
 import ./verdict { Verdict }
 
-var shows_menu = false
+type Overlay = menu | help
+
+var overlay: Overlay? = none
+var listener = shortcuts.Listener()
+
+fn perform(chosen: Action) {
+  match chosen {
+    :undo => game.take_back()
+    :start_over => game.start_over()
+    :menu => @overlay = :menu
+    :help => @overlay = :help
+  }
+}
 
 view Page() {
-  <main class="light">
+  <main
+    class="light"
+    on.keydown={if @listener.press(event, commands) is some(chosen) { perform(chosen) } else { aim.steer(event) }}
+  >
     <header class="paper">
       <h1>"One Twirl " <small>"of"</small> " Spaghetti"</h1>
       <Heading/>
@@ -21,12 +40,16 @@ view Page() {
     <aside class="paper">
       <Controls/>
       <Lengths/>
-      <div class="buttons">
-        <button class="ghost" on.click={@shows_menu = true}>
-          <Icon name={icons.book_open}/>"Menu"
-        </button>
-      </div>
+      <Extras/>
     </aside>
-    if @shows_menu { <MenuDialog on.close={@shows_menu = false}/> }
+    if @overlay == :menu { <MenuDialog on.close={@overlay = none}/> }
+    if @overlay == :help { <HelpDialog on.close={@overlay = none}/> }
   </main>
+}
+
+view Extras() {
+  <div class="buttons">
+    <button class="ghost" on.click={perform(:menu)}><Icon name={icons.book_open}/>"Menu"</button>
+    <button class="ghost" on.click={perform(:help)}><Icon name={icons.info}/>"How to play"</button>
+  </div>
 }

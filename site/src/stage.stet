@@ -38,7 +38,8 @@ fn keep_painted(canvas: HTMLCanvasElement) {
 pub view Stage() {
   <canvas
     id="plate"
-    role="img"
+    role="application"
+    tabindex="0"
     aria-label="The plate. {words.toppings(game.meal.plate)}"
     on.mount={await keep_painted(element)}
     on.pointerdown={aim.press(event)}
@@ -46,5 +47,10 @@ pub view Stage() {
     on.pointerup={aim.release(event)}
     on.pointerleave={aim.leave(event)}
     on.pointercancel={aim.leave(event)}
+    on.keydown.enter.prevent={aim.confirm(event)}
+    on.keydown.space.prevent={aim.confirm(event)}
   ></canvas>
+  <p id="aimed" class="sr-only" aria-live="polite">
+    if aim.square is some(square) { {words.contents(game.meal.plate, square)} }
+  </p>
 }

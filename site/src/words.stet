@@ -1,7 +1,9 @@
 // Sentences about a plate.
+import ./picture/flavor { flavor_of }
 import ./rules/meal { Meal }
 import ./rules/plate { Kind, Plate }
 import ./rules/solver { are_linked }
+import ./rules/square { Square }
 
 pub fn toppings(plate: Plate) -> Text {
   "Meatballs: {squares_of(plate, :meatball).join(", ")}. Olives: {squares_of(plate, :olive).join(", ")}."
@@ -9,6 +11,18 @@ pub fn toppings(plate: Plate) -> Text {
 
 fn squares_of(plate: Plate, kind: Kind) -> List<Text> {
   plate.toppings.filter(topping => topping.kind == kind).map(topping => topping.square.name())
+}
+
+// What's in a square, from the top down.
+pub fn contents(plate: Plate, square: Square) -> Text {
+  var strands = List<(Int, Text)>()
+  for index, noodle in plate.noodles {
+    if noodle.height_at(square) is some(height) { strands.push((-height, "{flavor_of(index).label} noodle")) }
+  }
+
+  riders = plate.toppings.filter(it => it.square == square).map(it => "{it.kind.name}")
+  layers = riders + strands.sorted().map(((_, name)) => name)
+  "{square.name()}: {if layers.is_empty() { "bare plate" } else { layers.join(" over ") }}"
 }
 
 pub data Remark { text: Text, is_trouble: Bool = false }
