@@ -6,6 +6,7 @@ import ./card { Controls, Heading, Lengths }
 import ./commands { Action, commands }
 import ./game
 import ./help_dialog { HelpDialog }
+import ./hint
 import ./menu_dialog { MenuDialog }
 import ./stage { Stage }
 import ./verdict { Verdict }
@@ -19,6 +20,7 @@ fn perform(chosen: Action) {
   match chosen {
     :undo => game.take_back()
     :start_over => game.start_over()
+    :hint => hint.ask()
     :menu => @overlay = :menu
     :help => @overlay = :help
   }

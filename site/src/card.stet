@@ -1,13 +1,17 @@
 // The card beside the plate, with the dish's name, the score and the buttons.
 import icons { Icon }
 import ./game
+import ./hint
 import ./picture/flavor { flavor_of }
 import ./words { Remark }
 
-live remark = match game.missed {
-  some(square) => Remark { text: "There's no noodle at {square.name()}, so that didn't count." }
-  none if game.is_winding => Remark { text: "Twirling…" }
-  none => words.progress(game.meal)
+live remark = most_pressing_remark()
+
+fn most_pressing_remark() -> Remark {
+  if game.is_winding { return Remark { text: "Twirling…" } }
+  if hint.advice is some(advice) { return words.advice(advice) }
+  if game.missed is some(square) { return words.miss(square) }
+  words.progress(game.meal)
 }
 
 pub view Heading() {
@@ -35,6 +39,9 @@ pub view Controls() {
     </button>
     <button disabled={not game.can_undo} on.click={game.start_over()}>
       <Icon name={icons.rotate_ccw}/>"Start over"
+    </button>
+    <button disabled={not game.can_twirl} on.click={hint.ask()}>
+      <Icon name={icons.lightbulb}/>"Hint"
     </button>
   </div>
 }

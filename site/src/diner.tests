@@ -10,9 +10,11 @@ pub fn sit_down(is_animated: Bool = false) -> BrowserTab {
   tab
 }
 
+fn square_width(tab: BrowserTab) -> F64 { tab.bounding_box(css("#plate")).width / 12.6 }
+
 // The middle of a square, in pixels from the canvas's corner.
 pub fn pixel_of(tab: BrowserTab, name: Str) -> (F64, F64) {
-  scale = tab.bounding_box(css("#plate")).width / 12.6
+  scale = square_width(tab)
   ((F64(at(name).column) + 2.3) * scale, (F64(at(name).row) + 2.3) * scale)
 }
 
@@ -48,6 +50,12 @@ pub fn shows(tab: BrowserTab, name: Str, color: Str) -> Bool {
   }
 
   false
+}
+
+// The color that's `squares` to the right of a square's middle.
+pub fn color_beside(tab: BrowserTab, name: Str, squares: F64) -> Text {
+  (x, y) = pixel_of(tab, name)
+  hex(tab.color_at(css("#plate"), x + squares * square_width(tab), y))
 }
 
 fn hex(color: TestColor) -> Text { "#{color.r.hex(2)}{color.g.hex(2)}{color.b.hex(2)}" }

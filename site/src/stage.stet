@@ -2,6 +2,7 @@
 import browser
 import ./aim
 import ./game
+import ./hint
 import ./picture/scene { Scene, draw_scene }
 import ./words
 
@@ -9,6 +10,7 @@ live scene = Scene {
   served: game.dish.puzzle.plate,
   plate: game.meal.plate,
   motion: game.motion,
+  hint: hint.square,
   aim: if game.can_twirl { aim.square } else { none },
 }
 

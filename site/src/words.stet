@@ -1,4 +1,5 @@
 // Sentences about a plate.
+import ./hint { Advice, foresight }
 import ./picture/flavor { flavor_of }
 import ./rules/meal { Meal }
 import ./rules/plate { Kind, Plate }
@@ -41,5 +42,17 @@ pub fn progress(meal: Meal) -> Remark {
     :scattered => Remark {
       text: "The meatballs are in {Set.of(squares_of(meal.plate, :meatball)).size} squares. Gather them into one.",
     }
+  }
+}
+
+pub fn miss(square: Square) -> Remark {
+  Remark { text: "There's no noodle at {square.name()}, so that didn't count." }
+}
+
+pub fn advice(given: Advice) -> Remark {
+  match given {
+    :thinking => Remark { text: "The waiter is thinking…" }
+    :twirl(fork, left) => Remark { text: "Try {fork.name()}. You can finish in {left.with_noun("more twirl", "more twirls")}." }
+    :turn_back => Remark { text: "There's no finish within {foresight} more twirls. Try undoing one.", is_trouble: true }
   }
 }

@@ -25,6 +25,14 @@ pub fn draw_aim(pen: Pen, layout: Layout, fork: Square) {
   stroke(pen, 0.07, aim_color)
 }
 
+pub fn draw_hint(pen: Pen, square: Square) {
+  trace_tile(pen, center_of(square))
+  stroke(pen, 0.4, "rgb(255 200 40 / 0.45)")
+  pen.fill_style = "#fff6c2"
+  pen.fill()
+  stroke(pen, 0.1, "#e59400")
+}
+
 // Fades the pieces that a twirl would reel in.
 pub fn draw_lost_ends(pen: Pen, served: Plate, plate: Plate, fork: Square) {
   pen.line_cap = :butt

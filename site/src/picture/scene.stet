@@ -6,7 +6,7 @@ import ../rules/square { Square }
 import ./crockery { draw_crockery }
 import ./fork { draw_fork }
 import ./layout { Layout }
-import ./marks { draw_aim, draw_lost_ends, draw_routes, draw_warning }
+import ./marks { draw_aim, draw_hint, draw_lost_ends, draw_routes, draw_warning }
 import ./motion { Motion, raised, resting }
 import ./mouthful { draw_glory, draw_speared_meatballs }
 import ./paint { Pen }
@@ -14,7 +14,7 @@ import ./point { picture_size }
 import ./strands { draw_noodles, draw_sauce }
 import ./toppings { draw_toppings }
 
-pub data Scene { served: Plate, plate: Plate, motion: Motion? = none, aim: Square? = none }
+pub data Scene { served: Plate, plate: Plate, motion: Motion? = none, aim: Square? = none, hint: Square? = none }
 
 pub fn Scene.layout(self) -> Layout {
   @motion?.layout(@served) else Layout.at_rest(@served, @plate)
@@ -31,6 +31,7 @@ pub fn draw_scene(pen: Pen, scene: Scene) {
   draw_crockery(pen)
   draw_sauce(pen, layout)
   if scene.aim is some(fork) { draw_aim(pen, layout, fork) }
+  if scene.hint is some(square) { draw_hint(pen, square) }
   draw_noodles(pen, layout)
   if scene.aim is some(fork) { draw_lost_ends(pen, scene.served, scene.plate, fork) }
   if scene.motion is none and outcome is :spoiled(square) { draw_warning(pen, square) }

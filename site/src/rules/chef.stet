@@ -15,6 +15,17 @@ pub data Puzzle { plate: Plate, solution: List<Square> }
 
 pub fn Puzzle.par(self) -> Int { @solution.size }
 
+// The rest of the solution, if this plate is one that it passes through.
+pub fn Puzzle.solution_from(self, plate: Plate) -> List<Square>? {
+  var reached = copy @plate
+  for index, fork in @solution {
+    if reached == plate { return @solution[index..] }
+    reached = twirled(reached, fork)
+  }
+
+  none
+}
+
 const rehearsals = 60
 
 // Makes one attempt, which often comes to nothing.

@@ -1,0 +1,54 @@
+import test_tabs { BrowserTab, becomes_true, css, wait }
+import ./diner { choose, color_beside, sit_down, text_of, twirl }
+import ./rules/menu { dishes }
+
+with test_tabs
+
+fn hear_hint(tab: BrowserTab) -> Text {
+  tab.click("Hint")
+  expect becomes_true(10s, () => text_of(tab, "#remark") != "The waiter is thinking…")
+  text_of(tab, "#remark")
+}
+
+test "following the hints earns every star on the menu" {
+  set_time_limit(5m)
+  tab = sit_down()
+  for index, dish in dishes {
+    if index > 0 { tab.click("Next dish") }
+    for _ in dish.puzzle.solution { twirl(tab, hear_hint(tab)[4..6]) }
+  }
+
+  tab.click("Menu")
+  expect text_of(tab, "#earned") == "48 of 48 stars"
+}
+
+test "a hint is worked out for a plate that has left the known solution, and marks its square" {
+  tab = sit_down()
+  twirl(tab, "A7")
+  expect color_beside(tab, "E5", -0.475) != "#e59400"
+  expect hear_hint(tab) == "Try E5. You can finish in 1 more twirl."
+  expect color_beside(tab, "E5", -0.475) == "#e59400"
+}
+
+test "a hint says when no finish is in sight, and goes when the plate changes" {
+  tab = sit_down()
+  choose(tab, "Hold the Olives")
+  twirl(tab, "H5")
+  expect hear_hint(tab) == "Try B5. You can finish in 2 more twirls."
+  choose(tab, "Nonna's Knot")
+  twirl(tab, "I3")
+  expect hear_hint(tab) == "There's no finish within 3 more twirls. Try undoing one."
+  tab.click("Undo")
+  expect text_of(tab, "#remark") == "The meatballs are in 6 squares. Gather them into one."
+}
+
+test "a hint that's overtaken by Undo never arrives" {
+  tab = sit_down()
+  choose(tab, "Nonna's Knot")
+  twirl(tab, "I3")
+  tab.click("Hint")
+  expect text_of(tab, "#remark") == "The waiter is thinking…"
+  tab.click("Undo")
+  wait(5s)
+  expect text_of(tab, "#remark") == "The meatballs are in 6 squares. Gather them into one."
+}
