@@ -158,6 +158,16 @@ dialog {
 
 dialog.menu { width: 44rem }
 
+.special {
+  display: flex;
+  flex-wrap: wrap;
+  align-items: center;
+  justify-content: center;
+  gap: 0.5rem 1rem;
+  padding-block: 0.6rem;
+  border-block: 1px solid var(--rule);
+}
+
 .choices {
   display: grid;
   grid-template-columns: repeat(4, minmax(0, 1fr));

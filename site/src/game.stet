@@ -39,7 +39,7 @@ pub fn twirl(fork: Square) {
 
   @history.record(before)
   settle()
-  if @outcome is :mouthful(_) { save_score(@dish.name, @meal.twirls) }
+  if @outcome is :mouthful(_) and dishes.has(@dish) { save_score(@dish.name, @meal.twirls) }
   if not Window.matches_media("(prefers-reduced-motion: reduce)") {
     mouthful = if @outcome is :mouthful(square) { some(square) } else { none }
     play_out(Motion { start: before.plate, fork, mouthful })

@@ -5,6 +5,7 @@ import ./game
 import ./picture/scene { draw_thumbnail }
 import ./rules/dish { Dish }
 import ./rules/menu { dishes }
+import ./special { SpecialButton }
 import ./stars { Stars }
 
 pub view MenuDialog(on.close) {
@@ -12,7 +13,7 @@ pub view MenuDialog(on.close) {
 
   fn order(dish: Dish) {
     // Choosing the dish that's being eaten shouldn't throw its twirls away.
-    if dish.name != game.dish.name or game.outcome != :scattered { game.serve(dish) }
+    if dish != game.dish or game.outcome != :scattered { game.serve(dish) }
     on.close()
   }
 
@@ -22,6 +23,10 @@ pub view MenuDialog(on.close) {
       <p id="earned">"{@earned} of {3 * dishes.size} stars"</p>
       <button on.click={on.close()}>"Close"</button>
     </header>
+    <div class="special">
+      <p>"Fancy something off the menu?"</p>
+      <SpecialButton on.ready={order(value)}/>
+    </div>
     <div class="choices">
       for dish in dishes { <Choice dish={dish} on.choose={order(dish)}/> }
     </div>

@@ -1,5 +1,6 @@
 // The note that appears under a finished mouthful.
 import ./game
+import ./special { SpecialButton }
 import ./stars { Stars }
 
 table praise(stars: Int) -> Str {
@@ -26,6 +27,8 @@ pub view Verdict() {
       <button on.click={game.start_over()}>"Play again"</button>
       if game.next_dish is some(next) {
         <button class="primary" autofocus on.click={game.serve(next)}>"Next dish"</button>
+      } else {
+        <SpecialButton autofocus on.ready={game.serve(value)}/>
       }
     </div>
   </section>

@@ -1,0 +1,35 @@
+// The chef's special, which is a new puzzle every time.
+import icons { Icon }
+import random
+import ./rules/chef { Order, invent }
+import ./rules/dish { Dish }
+
+// A higher par would take too long to confirm while the player waits.
+const order = Order { noodles: 4, meatballs: 4, olives: 5, par: 3 }
+
+fn cook_special() -> Dish {
+  var rng = random.new(Random.below(1_000_000_000))
+  loop {
+    await sleep(10ms)
+    puzzle = invent(edit rng, order) else continue
+    return Dish { name: "Chef's Special", note: "Tangled to order, just for you.", puzzle }
+  }
+}
+
+// The cooking stops if this button goes, so a special never lands on top of another dish.
+pub view SpecialButton(on.ready: Dish, ...button) {
+  var is_cooking = false
+
+  task cook {
+    run while @is_cooking
+
+    dish = await cook_special()
+    await on.ready(dish)
+    @is_cooking = false
+  }
+
+  <button class="primary" aria-busy={@is_cooking} on.click={@is_cooking = true} ...>
+    <Icon name={icons.chef_hat}/>
+    "Cook a special"
+  </button>
+}
