@@ -8,6 +8,7 @@ import ./game
 import ./help_dialog { HelpDialog }
 import ./hint
 import ./menu_dialog { MenuDialog }
+import ./sound
 import ./stage { Stage }
 import ./verdict { Verdict }
 
@@ -29,7 +30,13 @@ fn perform(chosen: Action) {
 view Page() {
   <main
     class="light"
-    on.keydown={if @listener.press(event, commands) is some(chosen) { perform(chosen) } else { aim.steer(event) }}
+    on.keydown={
+      if @listener.press(event, commands) is some(chosen) {
+        perform(chosen)
+      } else {
+        aim.steer(event)
+      }
+    }
   >
     <header class="paper">
       <h1>"One Twirl " <small>"of"</small> " Spaghetti"</h1>
@@ -53,5 +60,8 @@ view Extras() {
   <div class="buttons">
     <button class="ghost" on.click={perform(:menu)}><Icon name={icons.book_open}/>"Menu"</button>
     <button class="ghost" on.click={perform(:help)}><Icon name={icons.info}/>"How to play"</button>
+    <button class="ghost" aria-pressed={sound.is_on} on.click={sound.toggle()}>
+      <Icon name={if sound.is_on { icons.volume_2 } else { icons.volume_x }}/>"Sound"
+    </button>
   </div>
 }

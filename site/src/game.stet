@@ -7,6 +7,7 @@ import ./rules/meal { Meal }
 import ./rules/menu { dishes }
 import ./rules/scores { Scores }
 import ./rules/square { Square }
+import ./sound
 
 live saved = storage.slot("scores", Scores {})
 pub live scores = @saved.value
@@ -40,7 +41,9 @@ pub fn twirl(fork: Square) {
   @history.record(before)
   settle()
   if @outcome is :mouthful(_) and dishes.has(@dish) { save_score(@dish.name, @meal.twirls) }
-  if not Window.matches_media("(prefers-reduced-motion: reduce)") {
+  if Window.matches_media("(prefers-reduced-motion: reduce)") {
+    sound.play_outcome(@outcome)
+  } else {
     mouthful = if @outcome is :mouthful(square) { some(square) } else { none }
     play_out(Motion { start: before.plate, fork, mouthful })
   }
@@ -53,9 +56,11 @@ action play_out(first: Motion) {
 
   var frame = copy first
   @motion = frame
+  sound.play_twirl()
   began = await Window.next_frame()
   while not frame.is_over() {
     frame.seconds = (await Window.next_frame() - began) / 1000.0
+    if @is_winding and not frame.is_winding() { sound.play_outcome(@outcome) }
     @motion = frame
   }
 
