@@ -102,11 +102,13 @@ h2, h3 { font-family: var(--font-heading) }
   gap: 0.4rem;
 
   button { flex: auto }
+  .ghost { padding-inline: 0.4rem }
+  .ghost:not(:hover) { background: none; color: inherit }
 }
 
 .lengths {
-  padding-block: 0.7rem;
-  border-block: 1px solid var(--rule);
+  padding-top: 0.7rem;
+  border-top: 1px solid var(--rule);
   font-size: 0.8rem;
 
   h3 { display: flex; align-items: baseline; justify-content: space-between; font-size: 1rem }
@@ -157,6 +159,8 @@ dialog {
 }
 
 dialog.menu { width: 44rem }
+dialog.menu p { margin: 0 }
+dialog.help li + li { margin-top: 0.4rem }
 
 .special {
   display: flex;

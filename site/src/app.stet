@@ -48,8 +48,8 @@ view Page() {
     </div>
     <aside class="paper">
       <Controls/>
-      <Lengths/>
       <Extras/>
+      <Lengths/>
     </aside>
     if @overlay == :menu { <MenuDialog on.close={@overlay = none}/> }
     if @overlay == :help { <HelpDialog on.close={@overlay = none}/> }

@@ -1,7 +1,7 @@
 // What's drawn over the plate to help the player plan.
 import browser
 import ../rules/meal { after_pulls, pulls_per_twirl, twirled }
-import ../rules/plate { Plate }
+import ../rules/plate { Kind, Plate }
 import ../rules/square { Square }
 import ./layout { Layout, Span, curve, distance_to }
 import ./paint { Pen, disc, line, ring, stroke, trace_tile }
@@ -54,28 +54,33 @@ pub fn draw_lost_ends(pen: Pen, served: Plate, plate: Plate, fork: Square) {
   pen.line_cap = :round
 }
 
-// Draws each rider's way, with a dot where the twirl would leave it.
+// Draws the way that each rider would go.
 pub fn draw_routes(pen: Pen, served: Plate, plate: Plate, fork: Square) {
   routes = List.filled_by(plate.toppings.size, index => route_of(served, plate, fork, index))
-  colors =
-    plate.toppings.map(topping => if topping.kind == :meatball { "#6b3016" } else { "#56780c" })
   for route in routes { line(pen, route, 0.14, "white") }
-  for index, route in routes { line(pen, route, 0.07, colors[index]) }
-  for index, route in routes {
-    landing = route.last() else continue
-    radius = if plate.toppings[index].kind == :meatball { 0.2 } else { 0.13 }
+  for index, route in routes { line(pen, route, 0.07, color_of(plate.toppings[index].kind)) }
+}
+
+// Puts a dot where each rider would stop. An olive's is smaller, so that it shows on a meatball's.
+pub fn draw_landings(pen: Pen, served: Plate, plate: Plate, fork: Square) {
+  for index, topping in plate.toppings {
+    landing = route_of(served, plate, fork, index).last() else continue
+    radius = if topping.kind == :meatball { 0.2 } else { 0.13 }
     disc(pen, landing, radius + 0.04, "white")
-    disc(pen, landing, radius, colors[index])
+    disc(pen, landing, radius, color_of(topping.kind))
   }
 }
 
-// The route starts at the topping's edge, so as not to cover it.
+table color_of(kind: Kind) -> Str {
+  :meatball => "#6b3016"
+  :olive    => "#56780c"
+}
+
 fn route_of(served: Plate, plate: Plate, fork: Square, topping: Int) -> List<Point> {
   stages = List.filled_by(pulls_per_twirl, pulls => after_pulls(plate, fork, pulls))
-  route = stages.flat_map(
+  stages.flat_map(
     before => Layout { served: copy served, before, after: before.pulled(fork) }.ride(topping)
   )
-  route[min(4, route.size)..]
 }
 
 // Rings the square where an olive has spoiled the meal.

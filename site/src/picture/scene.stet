@@ -6,7 +6,7 @@ import ../rules/square { Square }
 import ./crockery { draw_crockery }
 import ./fork { draw_fork }
 import ./layout { Layout }
-import ./marks { draw_aim, draw_hint, draw_lost_ends, draw_routes, draw_warning }
+import ./marks { draw_aim, draw_hint, draw_landings, draw_lost_ends, draw_routes, draw_warning }
 import ./motion { Motion, raised, resting }
 import ./mouthful { draw_glory, draw_speared_meatballs }
 import ./paint { Pen }
@@ -33,7 +33,11 @@ pub fn draw_scene(pen: Pen, scene: Scene) {
   if scene.aim is some(fork) { draw_aim(pen, layout, fork) }
   if scene.hint is some(square) { draw_hint(pen, square) }
   draw_noodles(pen, layout)
-  if scene.aim is some(fork) { draw_lost_ends(pen, scene.served, scene.plate, fork) }
+  if scene.aim is some(fork) {
+    draw_lost_ends(pen, scene.served, scene.plate, fork)
+    draw_routes(pen, scene.served, scene.plate, fork)
+  }
+
   if scene.motion is none and outcome is :spoiled(square) { draw_warning(pen, square) }
   draw_toppings(pen, layout, :olive)
   if lift > 0.0 {
@@ -42,7 +46,7 @@ pub fn draw_scene(pen: Pen, scene: Scene) {
     draw_speared_meatballs(pen, pose, scene.plate, lift)
   } else {
     draw_toppings(pen, layout, :meatball)
-    if scene.aim is some(fork) { draw_routes(pen, scene.served, scene.plate, fork) }
+    if scene.aim is some(fork) { draw_landings(pen, scene.served, scene.plate, fork) }
     draw_fork(pen, pose, layout.before)
   }
 }

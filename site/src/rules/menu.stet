@@ -6,7 +6,7 @@ import ./recipe { Recipe }
 pub const dishes: List<Dish> = [
   Dish(
     "One Twirl",
-    "A twirl reels in three squares from each end. Plant the fork where all the meatballs can reach it.",
+    "Press on a noodle to twirl it. Whatever it carries slides three squares toward your fork.",
     Recipe {
       noodles: ["B3 RURrRDRDDLLULLDDDRRRRDLL", "A7 UURrRDRRRRUUUULULLDDL"],
       meatballs: "C4 G4 F5",
