@@ -136,13 +136,17 @@ h2, h3 { font-family: var(--font-heading) }
   .earned svg { fill: #f6c340 }
 }
 
-.verdict {
+/* The smaller the plate, the lower this sits, so that it leaves the mouthful in view. */
+.verdict.paper {
   position: absolute;
-  inset: auto 0 6%;
+  inset: auto 0 calc(25% - 5.75rem);
   width: min(21rem, 90%);
   margin: auto;
+  padding: 0.6rem 0.75rem 0.75rem;
+  gap: 0.35rem;
   text-align: center;
 
+  h2, p { margin: 0 }
   h2 { display: flex; align-items: center; justify-content: center; gap: 0.6rem }
   h2 { color: var(--sauce); font-size: 1.6rem; font-style: italic }
 

@@ -74,3 +74,13 @@ test "the page fits a small phone" {
   tab.resize(320, 640)
   expect not tab.overflows_horizontally(css("html"))
 }
+
+test "the verdict is centered below the mouthful" {
+  tab = sit_down()
+  tab.resize(each(360, 1280), 760)
+  twirl(tab, "E5")
+  plate = tab.bounding_box(css("#plate"))
+  verdict = tab.bounding_box(css(".verdict"))
+  expect (verdict.x + verdict.width / 2.0 - plate.x - plate.width / 2.0).abs() < 1.0
+  expect verdict.y > plate.y + 0.6 * plate.height
+}

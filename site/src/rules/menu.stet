@@ -52,7 +52,7 @@ pub const dishes: List<Dish> = [
   ),
   Dish(
     "Tricolore",
-    "Not every noodle needs a twirl.",
+    "A meatball can wait at a crossing for the next twirl.",
     Recipe {
       noodles: ["F9 RURUUULLDDLUUUUUU", "G6 uULlLUrRRRRDDDDlL", "B7 DRUUUUUUURDrRRRdD"],
       meatballs: "E5 H2 E1",
