@@ -1,5 +1,7 @@
 import test_tabs { css, wait }
-import ./diner { egg, meatball, olive, plate_label, shows, sit_down, text_of, tomato, twirl }
+import ./diner {
+  choose, egg, meatball, olive, plate_label, shows, sit_down, text_of, tomato, twirl,
+}
 
 with test_tabs
 
@@ -83,4 +85,38 @@ test "the verdict is centered below the mouthful" {
   verdict = tab.bounding_box(css(".verdict"))
   expect (verdict.x + verdict.width / 2.0 - plate.x - plate.width / 2.0).abs() < 1.0
   expect verdict.y > plate.y + 0.6 * plate.height
+}
+
+test "a noodle's bar is split between the plate and the fork" {
+  tab = sit_down()
+  twirl(tab, "D4")
+  expect tab.attribute(css("li:first-child .lying"), "style") == "width: 76%;"
+  expect tab.attribute(css("li:first-child .wound"), "style") == "width: 24%;"
+}
+
+test "the player is told when the meatballs have been cut off from each other" {
+  tab = sit_down()
+  choose(tab, "All Change")
+  twirl(tab, "C2")
+  expect text_of(tab, "#remark") == "The meatballs are in 2 squares. Gather them into one."
+  twirl(tab, "C2")
+  expect text_of(tab, "#remark") == "The noodles no longer link the meatballs. Undo, or start over."
+}
+
+test "a dish that's ordered in the middle of a winning twirl starts clean, and the win is kept" {
+  tab = sit_down(is_animated: true)
+  twirl(tab, "E5")
+  choose(tab, "All Change")
+  expect shows(tab, "C6", meatball)
+  wait(3s)
+  expect tab.count(css(".verdict")) == 0 and text_of(tab, "#twirls") == "0"
+  tab.click("Menu")
+  expect text_of(tab, "#earned") == "3 of 48 stars"
+}
+
+test "pressing things at random never breaks the page" {
+  set_time_limit(2m)
+  tab = sit_down()
+  tab.run_random_steps(60)
+  expect tab.count(css("#plate")) == 1
 }

@@ -8,13 +8,23 @@ pub view HelpDialog(on.close) {
       <h2>"How to play"</h2>
       <button on.click={on.close()}>"Close"</button>
     </header>
-    <p><strong>"Gather every meatball into one square, with no olive, in as few twirls as you can."</strong></p>
+    <p>
+      <strong>
+        "Gather every meatball into one square, with no olive, in as few twirls as you can."
+      </strong>
+    </p>
     <ul>
-      <li>"A twirl catches every noodle in the fork's square, and reels in up to three squares from each end."</li>
-      <li>"Toppings ride toward the fork on the uppermost strand beneath them. Where that dives under another noodle, they drop onto the other one."</li>
+      <li>
+        "A twirl catches every noodle in the fork's square, and reels in up to three squares from each end."
+      </li>
+      <li>
+        "Toppings ride toward the fork on the uppermost strand beneath them. Where that dives under another noodle, they drop onto the other one."
+      </li>
       <li>"Toppings that share a square never part, so keep the olives away."</li>
     </ul>
-    <p>"Point at a square to see what a twirl would do, and click to make it. With a finger, slide to aim and lift to twirl. With keys, aim with the arrows and twirl with Enter or Space."</p>
+    <p>
+      "Point at a square to see what a twirl would do, and click to make it. With a finger, slide to aim and lift to twirl. With keys, aim with the arrows and twirl with Enter or Space."
+    </p>
     <shortcuts.Sheet commands={commands}/>
   </Dialog>
 }

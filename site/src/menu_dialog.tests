@@ -54,3 +54,15 @@ test "the game goes on when scores can't be read or saved" {
   tab.click("Next dish")
   expect text_of(tab, ".dish h2") == "Hold the Olives"
 }
+
+test "two tabs add to the same scores, and each keeps its own plate" {
+  (first, second) = (sit_down(), sit_down())
+  twirl(second, "D4")
+  twirl(first, "E5")
+  expect text_of(second, ".dish h2, #twirls") == "One Twirl | 1"
+  twirl(second, "D4")
+  choose(second, "Two at Once")
+  twirl(second, "E5")
+  first.click("Menu")
+  expect text_of(first, "#earned") == "6 of 48 stars"
+}

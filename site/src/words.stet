@@ -18,7 +18,9 @@ fn squares_of(plate: Plate, kind: Kind) -> List<Text> {
 pub fn contents(plate: Plate, square: Square) -> Text {
   var strands = List<(Int, Text)>()
   for index, noodle in plate.noodles {
-    if noodle.height_at(square) is some(height) { strands.push((-height, "{flavor_of(index).label} noodle")) }
+    if noodle.height_at(square) is some(height) {
+      strands.push((-height, "{flavor_of(index).label} noodle"))
+    }
   }
 
   riders = plate.toppings.filter(it => it.square == square).map(it => "{it.kind.name}")
@@ -52,7 +54,12 @@ pub fn miss(square: Square) -> Remark {
 pub fn advice(given: Advice) -> Remark {
   match given {
     :thinking => Remark { text: "The waiter is thinking…" }
-    :twirl(fork, left) => Remark { text: "Try {fork.name()}. You can finish in {left.with_noun("more twirl", "more twirls")}." }
-    :turn_back => Remark { text: "There's no finish within {foresight} more twirls. Try undoing one.", is_trouble: true }
+    :twirl(fork, left) => Remark {
+      text: "Try {fork.name()}. You can finish in {left.with_noun("more twirl", "more twirls")}.",
+    }
+    :turn_back => Remark {
+      text: "There's no finish within {foresight} more twirls. Try undoing one.",
+      is_trouble: true,
+    }
   }
 }

@@ -14,7 +14,13 @@ import ./point { picture_size }
 import ./strands { draw_noodles, draw_sauce }
 import ./toppings { draw_toppings }
 
-pub data Scene { served: Plate, plate: Plate, motion: Motion? = none, aim: Square? = none, hint: Square? = none }
+pub data Scene {
+  served: Plate,
+  plate: Plate,
+  motion: Motion? = none,
+  aim: Square? = none,
+  hint: Square? = none,
+}
 
 pub fn Scene.layout(self) -> Layout {
   @motion?.layout(@served) else Layout.at_rest(@served, @plate)

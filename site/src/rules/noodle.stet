@@ -29,6 +29,9 @@ pub fn Noodle.lay(take pieces: List<Piece>) -> Noodle? {
 
 // Which of its pieces lies in this square.
 pub fn Noodle.position_of(self, square: Square) -> Int? {
+  claim every position, piece in @pieces { (result == position) == (piece.square == square) }
+  claim if result is some(found) { 0 <= found < @pieces.size }
+
   @pieces.find_where(piece => piece.square == square)
 }
 

@@ -48,10 +48,18 @@ fn Plate.carry(self, square: Square, fork: Square) -> Square {
 pub fn Plate.pulled(self, fork: Square) -> Plate {
   claim keeps_lengths(self, result)
   claim keeps_crossings(self, result)
+  claim every index, noodle in @noodles { result.noodles[index] == noodle.pulled(fork) }
   claim result.toppings.size == @toppings.size
   claim every index, topping in @toppings {
     moved = result.toppings[index]
     moved.kind == topping.kind and @rides_top_strand(topping.square, moved.square, fork)
+  }
+
+  // Toppings that share a square never part, which is why an olive ends the meal.
+  claim every a, first in @toppings {
+    every b, second in @toppings {
+      if first.square == second.square { result.toppings[a].square == result.toppings[b].square }
+    }
   }
 
   // A noodle is never pulled out from under a topping, except at the fork itself.

@@ -1,4 +1,7 @@
+import random
 import ./kitchen { at, cook }
+import ./plate { Kind, Topping }
+import ./tangle { tangle }
 
 test "the one square between two far meatballs is found" {
   expect solve(cook(["A5 RRRRRRRR"], "B5 H5"), 9) == :solved([at("E5")])
@@ -24,4 +27,30 @@ test "meatballs are linked through a chain of crossings, until a link is eaten" 
   plate = cook(["B7 RRrRR", "E2 DDDDDD", "B3 RRrRR"], "B3 B7")
   expect are_linked(plate)
   expect not are_linked(twirled(plate, at("E5")))
+}
+
+// Tries every order of twirls, with none of the solver's shortcuts.
+fn can_finish(plate: Plate, twirls: Int) -> Bool {
+  if outcome_of(plate) is :mouthful(_) { return true }
+  twirls > 0
+    and all_squares.any(
+      fork => plate.has_noodle(fork) and can_finish(twirled(plate, fork), twirls - 1)
+    )
+}
+
+test "the solver agrees with trying everything" {
+  set_time_limit(2m)
+  var rng = random.new(each(0..24))
+  noodles = tangle(edit rng, 3)
+  pieces = rng.sample(noodles.flat_map(noodle => noodle.pieces), 4)
+  toppings = List.filled_by(4, index => Topping {
+    kind: if index < 3 { Kind.meatball } else { :olive },
+    square: pieces[index].square,
+  })
+
+  plate = Plate.serve(noodles, toppings)
+  match solve(plate, 3) {
+    :solved(forks) => expect can_finish(plate, forks.size) and not can_finish(plate, forks.size - 1)
+    :out_of_reach => expect not can_finish(plate, 3)
+  }
 }
