@@ -1,5 +1,5 @@
 import test_tabs { css }
-import ./diner { egg, pixel_of, plate_label, point, shows, sit_down, text_of }
+import ./diner { color_beside, egg, pixel_of, plate_label, point, shows, sit_down, text_of }
 
 with test_tabs
 
@@ -72,4 +72,11 @@ test "keys leave the plate alone while a dialog is open" {
   tab.press("escape")
   expect tab.count(css("dialog")) == 0
   expect text_of(tab, "#aimed, #twirls") == "D4: meatball over meatball over Egg noodle | 1"
+}
+
+test "pointing puts a dot where each rider would stop" {
+  tab = sit_down()
+  point(tab, "D4")
+  (brown, green) = ("#6b3016", "#56780c")
+  expect ["D4", "E5", "C7"].map(name => color_beside(tab, name, 0.12)) == [brown, brown, green]
 }

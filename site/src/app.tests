@@ -120,3 +120,12 @@ test "pressing things at random never breaks the page" {
   tab.run_random_steps(60)
   expect tab.count(css("#plate")) == 1
 }
+
+test "the verdict waits until the fork has lifted the mouthful" {
+  tab = sit_down(is_animated: true)
+  twirl(tab, "E5")
+  wait(1s)
+  expect text_of(tab, "#remark") == "Twirling…" and tab.count(css(".verdict")) == 0
+  wait(2s)
+  expect text_of(tab, ".verdict h2") == "Perfetto!"
+}

@@ -27,14 +27,8 @@ pub fn draw_glory(pen: Pen, center: Point, lift: F64) {
   pen.fill()
   for leaf in 0..26 {
     spot = center + polar(reach * (0.5 + 0.014 * F64(leaf)), 2.4 * F64(leaf))
-    oval(
-      pen,
-      spot,
-      0.17,
-      0.075,
-      F64(leaf) + 4.0 * lift,
-      if leaf % 2 == 0 { "#3d9142" } else { "#eeb02e" },
-    )
+    color = if leaf % 2 == 0 { "#3d9142" } else { "#eeb02e" }
+    oval(pen, spot, 0.17, 0.075, F64(leaf) + 4.0 * lift, color)
   }
 }
 

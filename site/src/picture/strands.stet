@@ -17,12 +17,8 @@ pub fn draw_sauce(pen: Pen, layout: Layout) {
     for index in 0..path.pieces.size by 2 {
       spot = along(path, F64(index))
       scatter = 7.0 * spot.x + 13.0 * spot.y
-      disc(
-        pen,
-        spot + polar(0.3, scatter),
-        0.04 + 0.02 * (3.0 * scatter).sin(),
-        "rgb(210 60 25 / 0.3)",
-      )
+      radius = 0.04 + 0.02 * (3.0 * scatter).sin()
+      disc(pen, spot + polar(0.3, scatter), radius, "rgb(210 60 25 / 0.3)")
     }
   }
 }

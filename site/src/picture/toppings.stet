@@ -14,17 +14,13 @@ pub fn draw_toppings(pen: Pen, layout: Layout, kind: Kind) {
   }
 }
 
-// `variety` turns the lumps and the parsley, so that no two look alike.
+// `variety` turns the lumps and the sauce, so that no two look alike.
 pub fn draw_meatball(pen: Pen, center: Point, variety: Int) {
   turn = 1.9 * F64(variety)
   disc(pen, center + Point { x: 0.04, y: 0.1 }, 0.39, shadow_color)
   for lump in 0..11 {
-    disc(
-      pen,
-      center + polar(0.215 + 0.012 * F64(lump % 3), turn + 0.571 * F64(lump)),
-      0.16,
-      "#4a2110",
-    )
+    spot = center + polar(0.215 + 0.012 * F64(lump % 3), turn + 0.571 * F64(lump))
+    disc(pen, spot, 0.16, "#4a2110")
   }
 
   disc(pen, center - Point { x: 0.01, y: 0.015 }, 0.335, "#7d3d1e")
@@ -41,14 +37,8 @@ pub fn draw_meatball(pen: Pen, center: Point, variety: Int) {
 
   oval(pen, crown - Point { x: 0.06, y: 0.07 }, 0.055, 0.025, -0.6, "#ff9d82")
   for leaf in 0..2 {
-    oval(
-      pen,
-      crown + polar(0.05, 0.2 + 1.6 * F64(leaf)),
-      0.065,
-      0.03,
-      0.2 + 1.6 * F64(leaf),
-      "#2f7d32",
-    )
+    angle = 0.2 + 1.6 * F64(leaf)
+    oval(pen, crown + polar(0.05, angle), 0.065, 0.03, angle, "#2f7d32")
   }
 }
 
