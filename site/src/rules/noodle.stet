@@ -35,7 +35,15 @@ pub fn Noodle.position_of(self, square: Square) -> Int? {
   @pieces.find_where(piece => piece.square == square)
 }
 
-pub fn Noodle.height_at(self, square: Square) -> Int? { @pieces[try @position_of(square)].height }
+pub fn Noodle.height_at(self, square: Square) -> Int? {
+  claim every piece in @pieces {
+    if piece.square == square { result == piece.height }
+  }
+
+  claim (result is none) == every piece in @pieces { piece.square != square }
+
+  @pieces[try @position_of(square)].height
+}
 
 pub fn Noodle.touches(self, square: Square) -> Bool { @position_of(square) is not none }
 

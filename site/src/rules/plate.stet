@@ -76,6 +76,10 @@ pub fn Plate.pulled(self, fork: Square) -> Plate {
 }
 
 pub fn Plate.has_noodle(self, square: Square) -> Bool {
+  claim result == any noodle in @noodles {
+    any piece in noodle.pieces { piece.square == square }
+  }
+
   @noodles.any(noodle => noodle.touches(square))
 }
 
