@@ -11,6 +11,9 @@ pub fn Scores.record(edit self, dish: Str, twirls: Int) {
   // Playing again never loses a score, or makes one worse.
   claim every name, earlier in old @best { @best.get(name) is some(now) and now <= earlier }
 
+  // No other dish gains a score, or has its score changed.
+  claim every other: Text { other == dish or @best.get(other) == (old @best).get(other) }
+
   @best[dish] = min(twirls, @best.get(dish) else twirls)
 }
 
