@@ -13,6 +13,7 @@ pub type Noodle {
 }
   claim @pieces.size + @wound == @length
   claim never_crosses_itself(@pieces)
+  claim is_unbroken(@pieces)
 
 fn never_crosses_itself(pieces: [Piece]) -> Bool {
   every later in 0..pieces.size {
@@ -20,10 +21,19 @@ fn never_crosses_itself(pieces: [Piece]) -> Bool {
   }
 }
 
-// Returns none if the noodle would cross itself, since a fork there would have no one way to pull
-// it.
+// Each piece is on the plate, and beside the one before it.
+fn is_unbroken(pieces: [Piece]) -> Bool {
+  (pieces.all(piece => piece.square.is_on_plate()))
+    and every later in 1..pieces.size { pieces[later - 1].square.is_beside(pieces[later].square) }
+}
+
+// Returns none if the noodle would jump or leave the plate. It can't cross itself either, since a
+// fork there would have no one way to pull it.
 pub fn Noodle.lay(take pieces: List<Piece>) -> Noodle? {
-  if not never_crosses_itself(pieces) { return none }
+  claim (result is not none) == (is_unbroken(old pieces) and never_crosses_itself(old pieces))
+  claim if result is some(noodle) { noodle.pieces == old pieces and noodle.wound == 0 }
+
+  if not is_unbroken(pieces) or not never_crosses_itself(pieces) { return none }
   Noodle { length: pieces.size, wound: 0, pieces }
 }
 
@@ -78,6 +88,9 @@ pub fn Noodle.slide(self, square: Square, fork: Square) -> Square {
   }
 
   claim if @touches(square) and square != fork { @pulled(fork).touches(result) }
+
+  // Nothing jumps.
+  claim result == square or result.is_beside(square)
 
   from = @position_of(square) else return square
   held = @position_of(fork) else return square

@@ -30,3 +30,13 @@ test "pieces slide toward the fork from both sides" {
 }
 
 expect Noodle.lay([0, 1, 0].map(column => Piece { square: at(column) })) is none
+
+test "a noodle can't skip a square, or go from corner to corner" {
+  next = each(at(4), Square { column: 3, row: 5 }, Square { column: 2, row: 2 })
+  expect Noodle.lay([at(1), at(2), next].map(square => Piece { square })) is none
+}
+
+test "a noodle can't lie off the plate" {
+  expect Noodle.lay([Piece { square: at(each(-1, 9, Int.min_value())) }]) is none
+  expect Noodle.lay([7, 8, 9].map(column => Piece { square: at(column) })) is none
+}

@@ -23,7 +23,6 @@ fn read_noodle(route: Str) -> Noodle? {
   for letter in steps.chars {
     direction = try Direction.all.first_where(it => it.letter == letter.upper_ascii())
     square = square.step(direction)
-    if not square.is_on_plate() { return none }
     pieces.push(Piece { square, height: if letter == direction.letter { 0 } else { -1 } })
   }
 

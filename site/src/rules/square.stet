@@ -23,13 +23,23 @@ pub const all_squares: List<Square> = List
   .filter(square => square.is_on_plate())
 
 pub fn Square.is_on_plate(self) -> Bool {
-  across = (@column - middle.column).abs()
-  along = (@row - middle.row).abs()
-  across <= 4 and along <= 4 and across + along <= 6
+  0 <= @column < grid_size
+    and 0 <= @row < grid_size
+    and (@column - middle.column).abs() + (@row - middle.row).abs() <= 6
 }
 
 pub fn Square.step(self, direction: Direction) -> Square {
   Square { column: @column + direction.across, row: @row + direction.along }
+}
+
+// Whether two squares of the plate share a side.
+pub fn Square.is_beside(self, other: Square) -> Bool {
+  claim result
+    == (@is_on_plate() and other.is_on_plate() and any way: Direction { @step(way) == other })
+
+  @is_on_plate()
+    and other.is_on_plate()
+    and (@column - other.column).abs() + (@row - other.row).abs() == 1
 }
 
 pub fn column_letter(column: Int) -> Text { "{Char(u8('A' + column))}" }
