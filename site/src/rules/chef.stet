@@ -53,7 +53,7 @@ pub fn invent(edit rng: Rng, order: Order) -> Puzzle? {
 fn garnish(noodles: [Noodle], meatballs: [Square], olives: [Square]) -> Plate {
   wanted = meatballs.map(square => Topping { kind: :meatball, square })
   unwanted = olives.map(square => Topping { kind: :olive, square })
-  Plate.serve(noodles, wanted + unwanted)
+  Plate.serve(noodles, wanted + unwanted) else panic("a tangle has no level strands")
 }
 
 // Where a topping may start. Crossings are left clear, so that the player can see what's on top.

@@ -28,8 +28,10 @@ test "no dish can be finished under par" {
 test "the notes that say what the olives cost are right" {
   (name, with_olives, without) = each(("Puttanesca", 3, 1), ("Arrabbiata", 4, 2))
   puzzle = (dishes.first_where(dish => dish.name == name) else panic("no such dish")).puzzle
-  plain =
-    Plate.serve(puzzle.plate.noodles, puzzle.plate.toppings.filter(it => it.kind == :meatball))
+  plain = Plate.serve(
+    puzzle.plate.noodles,
+    puzzle.plate.toppings.filter(it => it.kind == :meatball),
+  ) else panic("it was served before")
   expect puzzle.par() == with_olives
   expect solve(plain, with_olives) is :solved(forks) and forks.size == without
 }

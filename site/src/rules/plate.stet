@@ -7,15 +7,48 @@ pub data Topping { kind: Kind, square: Square }
 
 // Other files can only serve a plate and pull it, so the claims on `pulled` cover all of play.
 pub type Plate { pub readonly noodles: List<Noodle>, pub readonly toppings: List<Topping> }
+  claim are_layered(@noodles)
+  claim every topping in @toppings { topping.square.is_on_plate() }
 
-pub fn Plate.serve(take noodles: List<Noodle>, take toppings: List<Topping>) -> Plate {
+// Wherever two noodles meet, one is above the other.
+spec fn are_layered(noodles: [Noodle]) -> Bool {
+  every square: Square {
+    every a, first in noodles {
+      every b, second in noodles {
+        if a != b and first.height_at(square) is some(height) { second.height_at(square) != height }
+      }
+    }
+  }
+}
+
+fn has_no_level_strands(noodles: [Noodle]) -> Bool {
+  claim result == are_layered(noodles)
+
+  every later in 0..noodles.size {
+    every earlier in 0..later {
+      noodles[later].pieces.all(piece => noodles[earlier].height_at(piece.square) != piece.height)
+    }
+  }
+}
+
+// Returns none if a topping is off the plate, or if two strands are level in a square, since a
+// rider there could go with either.
+pub fn Plate.serve(take noodles: List<Noodle>, take toppings: List<Topping>) -> Plate? {
+  claim (result is not none)
+    == (are_layered(old noodles) and every topping in old toppings { topping.square.is_on_plate() })
+  claim if result is some(plate) {
+    plate.noodles == old noodles and plate.toppings == old toppings
+  }
+
+  if not has_no_level_strands(noodles) { return none }
+  if not toppings.all(topping => topping.square.is_on_plate()) { return none }
   Plate { noodles, toppings }
 }
 
 // Which noodle is uppermost in this square.
 pub fn Plate.top_noodle(self, square: Square) -> Int? {
   claim match result {
-    some(top) => 0 <= top < @noodles.size and @is_uppermost(@noodles[top], square)
+    some(top) => @is_uppermost(top, square)
     none => every noodle in @noodles { not noodle.touches(square) }
   }
 
@@ -95,8 +128,8 @@ pub spec fn keeps_lengths(before: Plate, after: Plate) -> Bool {
 // The second rule: a topping moves only with the uppermost strand beneath it.
 spec fn Plate.rides_top_strand(self, from: Square, to: Square, fork: Square) -> Bool {
   if not @has_noodle(from) { return to == from }
-  any noodle in @noodles {
-    @is_uppermost(noodle, from) and to == noodle.slide(from, fork)
+  any index, noodle in @noodles {
+    @is_uppermost(index, from) and to == noodle.slide(from, fork)
   }
 }
 
@@ -114,8 +147,11 @@ pub spec fn keeps_crossings(before: Plate, after: Plate) -> Bool {
   }
 }
 
-spec fn Plate.is_uppermost(self, noodle: Noodle, square: Square) -> Bool {
-  noodle.touches(square) and every other in @noodles { not lies_over(other, noodle, square) }
+// This noodle lies over every other in the square, so there can't be two.
+spec fn Plate.is_uppermost(self, top: Int, square: Square) -> Bool {
+  @noodles.get(top) is some(noodle) and noodle.touches(square) and every index, other in @noodles {
+    if index != top and other.touches(square) { lies_over(noodle, other, square) }
+  }
 }
 
 spec fn lies_over(upper: Noodle, lower: Noodle, square: Square) -> Bool {

@@ -35,3 +35,8 @@ test "the lower strand is uppermost once the upper one has gone" {
 test "a fork on bare plate changes nothing" {
   expect crossing("A5").pulled(at("C3")) == crossing("A5")
 }
+
+test "a topping can't be served off the plate" {
+  square = Square { column: each(-1, 0, 9), row: 0 }
+  expect Plate.serve(crossing("").noodles, [Topping { kind: :olive, square }]) is none
+}

@@ -7,7 +7,8 @@ import ./square { Direction, Square }
 // under the noodle that it meets. Toppings are lists of squares, such as "B3 E4".
 pub data Recipe { noodles: List<Text>, meatballs: Text, olives: Text = "" }
 
-// Returns none if the recipe can't be read, or a noodle leaves the plate or crosses itself.
+// Returns none if the recipe can't be read, a noodle leaves the plate or crosses itself, or two are
+// level where they meet.
 pub fn Recipe.cook(self) -> Plate? {
   var noodles = List<Noodle>()
   for route in @noodles { noodles.push(try read_noodle(route)) }

@@ -10,3 +10,8 @@ test "a noodle that's misspelled, leaves the plate or crosses itself is refused"
   route = each("B3", "Z3 R", "B3 RX", "B3 LL", "C3 RDLU")
   expect Recipe { noodles: [route], meatballs: "" }.cook() is none
 }
+
+test "noodles that are level where they meet are refused" {
+  (across, down) = each(("C5 RRRR", "E3 DDDD"), ("C5 RrRR", "E3 DdDD"), ("C5 RR", "E5 DD"))
+  expect Recipe { noodles: [across, "C9 RR", down], meatballs: "" }.cook() is none
+}

@@ -48,7 +48,7 @@ test "the solver agrees with trying everything" {
     square: pieces[index].square,
   })
 
-  plate = Plate.serve(noodles, toppings)
+  plate = Plate.serve(noodles, toppings) else panic("a tangle has no level strands")
   match solve(plate, 3) {
     :solved(forks) => expect can_finish(plate, forks.size) and not can_finish(plate, forks.size - 1)
     :out_of_reach => expect not can_finish(plate, 3)
