@@ -1,4 +1,5 @@
 // One attempt at a plate: its twirls, and how it ends.
+import ./noodle { pulls_add_up }
 import ./plate { Plate, keeps_crossings, keeps_lengths }
 import ./square { Square }
 
@@ -9,6 +10,14 @@ pub type Outcome = scattered | mouthful(Square) | spoiled(Square)
 pub fn twirled(plate: Plate, fork: Square) -> Plate {
   claim keeps_lengths(plate, result)
   claim keeps_crossings(plate, result)
+  claim keeps_toppings(plate, result)
+  claim moves_only_riders(plate, result, fork)
+  claim every index, noodle in plate.noodles {
+    result.noodles[index].pieces == noodle.left_after(fork, 3)
+  }
+
+  // A twirl is three pulls and nothing else, so each topping rides the top strand all the way.
+  claim result == plate.pulled(fork).pulled(fork).pulled(fork)
 
   after_pulls(plate, fork, pulls_per_twirl)
 }
@@ -17,8 +26,44 @@ pub fn twirled(plate: Plate, fork: Square) -> Plate {
 pub fn after_pulls(plate: Plate, fork: Square, pulls: Int) -> Plate {
   claim keeps_lengths(plate, result)
   claim keeps_crossings(plate, result)
+  claim keeps_toppings(plate, result)
+  claim moves_only_riders(plate, result, fork)
+  claim every index, noodle in plate.noodles {
+    result.noodles[index].pieces == noodle.left_after(fork, pulls)
+  }
 
-  if pulls <= 0 { copy plate } else { after_pulls(plate, fork, pulls - 1).pulled(fork) }
+  claim result == pulled_repeatedly(plate, fork, pulls)
+
+  if pulls <= 0 { return copy plate }
+  earlier = after_pulls(plate, fork, pulls - 1)
+  prove every index, noodle in plate.noodles {
+    earlier.noodles[index].pulled(fork).pieces == noodle.left_after(fork, pulls)
+  } by {
+    pulls_add_up(noodle, earlier.noodles[index], fork, pulls - 1)
+  }
+
+  earlier.pulled(fork)
+}
+
+spec fn pulled_repeatedly(plate: Plate, fork: Square, times: Int) -> Plate {
+  if times > 0 { pulled_repeatedly(plate, fork, times - 1).pulled(fork) } else { plate }
+}
+
+// No topping is lost, added or changed in kind, and those that share a square stay together.
+spec fn keeps_toppings(before: Plate, after: Plate) -> Bool {
+  after.toppings.size == before.toppings.size and every a, first in before.toppings {
+    after.toppings[a].kind == first.kind and every b, second in before.toppings {
+      if first.square == second.square { after.toppings[a].square == after.toppings[b].square }
+    }
+  }
+}
+
+// A topping stays put if it's at the fork, or if the fork hasn't caught the top strand beneath it.
+spec fn moves_only_riders(before: Plate, after: Plate, fork: Square) -> Bool {
+  after.toppings.size == before.toppings.size and every index, topping in before.toppings {
+    is_caught = before.top_noodle(topping.square) is some(top) and before.noodles[top].touches(fork)
+    if topping.square == fork or not is_caught { after.toppings[index].square == topping.square }
+  }
 }
 
 // Toppings that share a square always move together, so an olive beside a meatball is there for

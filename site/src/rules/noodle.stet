@@ -79,6 +79,24 @@ pub fn Noodle.pulled(self, fork: Square) -> Noodle {
   Noodle { pieces: @pieces[start..end], wound: @wound + start + (last + 1 - end), length: @length }
 }
 
+// What's left once each end has come this many squares toward the fork, or as far as it can.
+pub spec fn Noodle.left_after(self, fork: Square, squares: Int) -> [Piece] {
+  held = @position_of(fork) else return @pieces
+  if squares <= 0 { return @pieces }
+  if squares > held and squares >= @pieces.size - held { return [] }
+  @pieces[min(squares, held)..max(@pieces.size - squares, held + 1)]
+}
+
+pub proof fn pulls_add_up(was: Noodle, now: Noodle, fork: Square, pulls: Int) {
+  require pulls >= 0 and now.pieces == was.left_after(fork, pulls)
+  claim now.pulled(fork).pieces == was.left_after(fork, pulls + 1)
+
+  if was.position_of(fork) is some(held) and now.pieces.size > 0 {
+    prove now.pieces[held - min(pulls, held)].square == fork
+    prove now.position_of(fork) == held - min(pulls, held)
+  }
+}
+
 // Where one pull takes the piece that lies in `square`.
 pub fn Noodle.slide(self, square: Square, fork: Square) -> Square {
   claim if square == fork or not @touches(fork) { result == square }
