@@ -1,9 +1,9 @@
 // Sentences about a plate.
 import ./hint { Advice, foresight }
 import ./picture/flavor { flavor_of }
-import ./rules/meal { Meal }
+import ./rules/links { are_linked, is_split }
+import ./rules/meal { Meal, is_hopeless }
 import ./rules/plate { Kind, Plate }
-import ./rules/solver { are_linked }
 import ./rules/square { Square }
 
 pub fn toppings(plate: Plate) -> Text {
@@ -31,6 +31,11 @@ pub fn contents(plate: Plate, square: Square) -> Text {
 pub data Remark { text: Text, is_trouble: Bool = false }
 
 pub fn progress(meal: Meal) -> Remark {
+  claim result.is_trouble == (meal.outcome() is :spoiled(_) or is_split(meal.plate))
+
+  // The player is never told to go back from a plate that could still be finished.
+  claim if result.is_trouble { is_hopeless(meal.plate) }
+
   match meal.outcome() {
     :mouthful(_) => Remark { text: "One mouthful, and not an olive in it." }
     :spoiled(square) => Remark {

@@ -70,8 +70,13 @@ spec fn moves_only_riders(before: Plate, after: Plate, fork: Square) -> Bool {
 // good.
 pub fn outcome_of(plate: Plate) -> Outcome {
   claim every square: Square { (result == :mouthful(square)) == is_mouthful(plate, square) }
-  claim (result is :spoiled(_)) == any a in plate.toppings {
-    any b in plate.toppings { a.square == b.square and a.kind != b.kind }
+  claim (result is :spoiled(_)) == is_spoiled(plate)
+  claim if result is :spoiled(_) { is_hopeless(plate) }
+
+  prove every forks: List<Square> {
+    if is_spoiled(plate) { not is_finished(played(plate, forks)) }
+  } by {
+    spoiled_for_good(plate, forks)
   }
 
   meatballs = plate.toppings.filter(topping => topping.kind == :meatball)
@@ -97,6 +102,33 @@ spec fn is_mouthful(plate: Plate, square: Square) -> Bool {
     and every topping in plate.toppings {
       (topping.square == square) == (topping.kind == :meatball)
     }
+}
+
+spec fn is_spoiled(plate: Plate) -> Bool {
+  any a in plate.toppings {
+    any b in plate.toppings { a.square == b.square and a.kind != b.kind }
+  }
+}
+
+pub spec fn is_finished(plate: Plate) -> Bool {
+  any square: Square { is_mouthful(plate, square) }
+}
+
+// The plate after a twirl in each of these squares.
+pub spec fn played(plate: Plate, forks: [Square]) -> Plate {
+  fork = forks.first() else return plate
+  played(twirled(plate, fork), forks[1..])
+}
+
+pub spec fn is_hopeless(plate: Plate) -> Bool {
+  every forks: List<Square> { not is_finished(played(plate, forks)) }
+}
+
+proof fn spoiled_for_good(plate: Plate, forks: [Square]) {
+  require is_spoiled(plate)
+  claim not is_finished(played(plate, forks))
+
+  if forks.first() is some(fork) { spoiled_for_good(twirled(plate, fork), forks[1..]) }
 }
 
 pub type Meal { pub readonly plate: Plate, pub readonly twirls: Int }

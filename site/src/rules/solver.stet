@@ -1,7 +1,8 @@
 // Finds the fewest twirls that finish a plate, for par and for hints.
+import ./links { are_linked }
 import ./meal { outcome_of, twirled }
 import ./plate { Plate }
-import ./square { Square, all_squares, grid_size }
+import ./square { Square, all_squares }
 
 pub type Answer = solved(forks: List<Square>) | out_of_reach
 
@@ -52,35 +53,15 @@ pub fn solve(plate: Plate, most_twirls: Int) -> Answer {
   }
 }
 
-// Whether noodles still join all the meatballs. If they don't, the meatballs can never meet.
-pub fn are_linked(plate: Plate) -> Bool {
-  meatballs = plate.toppings.filter(topping => topping.kind == :meatball)
-  first = meatballs.first() else return true
-  var is_reached = List.filled(grid_size * grid_size, false)
-  is_reached[number_of(first.square)] = true
-
-  // Each round adds the noodles that cross those found so far.
-  for _ in plate.noodles {
-    for noodle in plate.noodles {
-      if not noodle.pieces.any(piece => is_reached[number_of(piece.square)]) { continue }
-      for piece in noodle.pieces { is_reached[number_of(piece.square)] = true }
-    }
-  }
-
-  meatballs.all(meatball => is_reached[number_of(meatball.square)])
-}
-
 // Tells apart the plates of one meal. A noodle keeps to its path, so one end and its length place
 // it.
 fn fingerprint(plate: Plate) -> Text {
   var text = ""
   for noodle in plate.noodles {
-    if noodle.pieces.first() is some(end) { text.add("{number_of(end.square)}") }
+    if noodle.pieces.first() is some(end) { text.add("{end.square.number()}") }
     text.add("+{noodle.pieces.size} ")
   }
 
-  for topping in plate.toppings { text.add("{number_of(topping.square)} ") }
+  for topping in plate.toppings { text.add("{topping.square.number()} ") }
   text
 }
-
-fn number_of(square: Square) -> Int { square.row * grid_size + square.column }

@@ -23,12 +23,6 @@ test "a search that runs out of effort can be taken up again" {
   expect search.advance(100) is some(:solved(_))
 }
 
-test "meatballs are linked through a chain of crossings, until a link is eaten" {
-  plate = cook(["B7 RRrRR", "E2 DDDDDD", "B3 RRrRR"], "B3 B7")
-  expect are_linked(plate)
-  expect not are_linked(twirled(plate, at("E5")))
-}
-
 // Tries every order of twirls, with none of the solver's shortcuts.
 fn can_finish(plate: Plate, twirls: Int) -> Bool {
   if outcome_of(plate) is :mouthful(_) { return true }

@@ -42,6 +42,15 @@ pub fn Square.is_beside(self, other: Square) -> Bool {
     and (@column - other.column).abs() + (@row - other.row).abs() == 1
 }
 
+// Counts the grid's squares in reading order, corners and all.
+pub fn Square.number(self) -> Int {
+  require @is_on_plate()
+  claim 0 <= result < grid_size * grid_size
+  claim result % grid_size == @column and result / grid_size == @row
+
+  @row * grid_size + @column
+}
+
 pub fn column_letter(column: Int) -> Text { "{Char(u8('A' + column))}" }
 
 // A name such as "C4", which is the third column and the fourth row.
