@@ -1,4 +1,5 @@
 // Finds the fewest twirls that finish a plate, for par and for hints.
+import ./fingerprint { Fingerprint }
 import ./links { are_linked }
 import ./meal { outcome_of, twirled }
 import ./plate { Plate }
@@ -9,7 +10,7 @@ pub type Answer = solved(forks: List<Square>) | out_of_reach
 type Lead { plate: Plate, forks: List<Square> }
 
 // A breadth-first search that can be run a little at a time, so that the page stays responsive.
-pub type Search { leads: Deque<Lead>, seen: Set<Text>, most_twirls: Int }
+pub type Search { leads: Deque<Lead>, seen: Set<Fingerprint>, most_twirls: Int }
 
 pub fn Search.new(take plate: Plate, most_twirls: Int) -> Search {
   require most_twirls >= 1
@@ -37,7 +38,7 @@ fn Search.follow(edit self, lead: Lead) -> List<Square>? {
     match outcome_of(plate) {
       :mouthful(_) => return lead.forks + [fork]
       :spoiled(_) => continue
-      :scattered => if can_go_on and @seen.add(fingerprint(plate)) and are_linked(plate) {
+      :scattered => if can_go_on and @seen.add(Fingerprint(plate)) and are_linked(plate) {
         @leads.push_back(Lead { plate, forks: lead.forks + [fork] })
       }
     }
@@ -51,17 +52,4 @@ pub fn solve(plate: Plate, most_twirls: Int) -> Answer {
   loop {
     if search.advance(1000) is some(answer) { return answer }
   }
-}
-
-// Tells apart the plates of one meal. A noodle keeps to its path, so one end and its length place
-// it.
-fn fingerprint(plate: Plate) -> Text {
-  var text = ""
-  for noodle in plate.noodles {
-    if noodle.pieces.first() is some(end) { text.add("{end.square.number()}") }
-    text.add("+{noodle.pieces.size} ")
-  }
-
-  for topping in plate.toppings { text.add("{topping.square.number()} ") }
-  text
 }
