@@ -16,6 +16,8 @@ pub fn twirled(plate: Plate, fork: Square) -> Plate {
     result.noodles[index].pieces == noodle.left_after(fork, 3)
   }
 
+  claim plate.has_noodle(fork) or result == plate
+
   // A twirl is three pulls and nothing else, so each topping rides the top strand all the way.
   claim result == plate.pulled(fork).pulled(fork).pulled(fork)
 
@@ -70,6 +72,7 @@ spec fn moves_only_riders(before: Plate, after: Plate, fork: Square) -> Bool {
 // good.
 pub fn outcome_of(plate: Plate) -> Outcome {
   claim every square: Square { (result == :mouthful(square)) == is_mouthful(plate, square) }
+  claim (result is :mouthful(_)) == is_finished(plate)
   claim (result is :spoiled(_)) == is_spoiled(plate)
   claim if result is :spoiled(_) { is_hopeless(plate) }
 
@@ -111,6 +114,8 @@ spec fn is_spoiled(plate: Plate) -> Bool {
 }
 
 pub spec fn is_finished(plate: Plate) -> Bool {
+  opaque
+
   any square: Square { is_mouthful(plate, square) }
 }
 
@@ -122,6 +127,23 @@ pub spec fn played(plate: Plate, forks: [Square]) -> Plate {
 
 pub spec fn is_hopeless(plate: Plate) -> Bool {
   every forks: List<Square> { not is_finished(played(plate, forks)) }
+}
+
+// No order of this many twirls, or fewer, finishes the plate.
+pub spec fn takes_more_than(plate: Plate, twirls: Int) -> Bool {
+  every forks: List<Square> {
+    if is_finished(played(plate, forks)) { forks.size > twirls }
+  }
+}
+
+pub spec fn is_shortest_finish(plate: Plate, forks: [Square]) -> Bool {
+  is_finished(played(plate, forks)) and takes_more_than(plate, forks.size - 1)
+}
+
+pub proof fn played_one_more(plate: Plate, forks: [Square], fork: Square) {
+  claim played(plate, forks + [fork]) == twirled(played(plate, forks), fork)
+
+  if forks.first() is some(first) { played_one_more(twirled(plate, first), forks[1..], fork) }
 }
 
 proof fn spoiled_for_good(plate: Plate, forks: [Square]) {

@@ -23,6 +23,11 @@ test "a search that runs out of effort can be taken up again" {
   expect search.advance(100) is some(:solved(_))
 }
 
+test "a search that has found its answer gives it again" {
+  var search = Search(cook(["A5 RRRRRRRR"], "B5 H5"), 9)
+  for _ in 0..2 { expect search.advance(100) == :solved([at("E5")]) }
+}
+
 // Tries every order of twirls, with none of the solver's shortcuts.
 fn can_finish(plate: Plate, twirls: Int) -> Bool {
   if outcome_of(plate) is :mouthful(_) { return true }

@@ -14,13 +14,31 @@ pub table Direction | letter: Char | across: Int | along: Int {
 
 pub const middle = Square { column: 4, row: 4 }
 
+// The solver's proof relies on no square being left out.
+pub type WholePlate = List<Square> where has_every_square(it)
+
+fn has_every_square(squares: [Square]) -> Bool {
+  claim if result {
+    every square: Square {
+      if square.is_on_plate() { squares.has(square) }
+    }
+  }
+
+  for number in 0..grid_size * grid_size {
+    invariant every square: Square {
+      if square.is_on_plate() and square.number() < number { squares.has(square) }
+    }
+
+    next = numbered(number)
+    if next.is_on_plate() and not squares.has(next) { return false }
+  }
+
+  true
+}
+
 // Every square of the plate, in reading order.
-pub const all_squares: List<Square> = List
-  .filled_by(grid_size * grid_size, number => Square {
-    column: number % grid_size,
-    row: number / grid_size,
-  })
-  .filter(square => square.is_on_plate())
+pub const all_squares: WholePlate =
+  List.filled_by(grid_size * grid_size, numbered).filter(square => square.is_on_plate())
 
 pub fn Square.is_on_plate(self) -> Bool {
   0 <= @column < grid_size
@@ -49,6 +67,10 @@ pub fn Square.number(self) -> Int {
   claim result % grid_size == @column and result / grid_size == @row
 
   @row * grid_size + @column
+}
+
+fn numbered(number: Int) -> Square {
+  Square { column: number % grid_size, row: number / grid_size }
 }
 
 pub fn column_letter(column: Int) -> Text { "{Char(u8('A' + column))}" }
