@@ -1,5 +1,6 @@
 import ./kitchen { has_clear_crossings }
 import ./meal { Meal }
+import ./model { fewest_twirls }
 import ./plate { Plate }
 import ./solver { solve }
 
@@ -22,6 +23,13 @@ test "no dish can be finished under par" {
     if dish.puzzle.par() > 1 {
       expect solve(dish.puzzle.plate, dish.puzzle.par() - 1) == :out_of_reach
     }
+  }
+}
+
+test "trying every twirl in a second model of the game gives each dish the same par" {
+  set_time_limit(10m)
+  for dish in dishes {
+    expect fewest_twirls(dish.puzzle.plate, dish.puzzle.par()) == dish.puzzle.par()
   }
 }
 

@@ -1,5 +1,6 @@
 import random
 import ./kitchen { at, cook }
+import ./model { fewest_twirls }
 import ./plate { Kind, Topping }
 import ./tangle { tangle }
 
@@ -52,4 +53,37 @@ test "the solver agrees with trying everything" {
     :solved(forks) => expect can_finish(plate, forks.size) and not can_finish(plate, forks.size - 1)
     :out_of_reach => expect not can_finish(plate, 3)
   }
+}
+
+// Five noodles that have had three twirls already, which keeps a deep search short.
+fn half_eaten(seed: Int) -> Plate {
+  var rng = random.new(seed)
+  var plate = Plate.serve(tangle(edit rng, 5), []) else panic("a tangle has no level strands")
+  for _ in 0..3 {
+    fork =
+      rng.choice(all_squares.filter(it => plate.has_noodle(it))) else panic("the plate is bare")
+    plate = twirled(plate, fork)
+  }
+
+  pieces = rng.sample(plate.noodles.flat_map(noodle => noodle.pieces), 5)
+  toppings = List.filled_by(5, index => Topping {
+    kind: if index < 4 { Kind.meatball } else { :olive },
+    square: pieces[index].square,
+  })
+
+  Plate.serve(plate.noodles, toppings) else panic("it was served before")
+}
+
+test "the solver agrees with a second model of the game, to five twirls on five noodles" {
+  set_time_limit(5m)
+  var answers = List<Int?>()
+  for seed in 29..39 {
+    plate = half_eaten(seed)
+    twirls: Int? = if solve(plate, 5) is :solved(forks) { forks.size } else { none }
+    expect twirls == fewest_twirls(plate, 5)
+    answers.push(twirls)
+  }
+
+  // Most random plates can't be finished, so those seeds were picked to give every answer.
+  expect answers.has(none) and [1, 2, 3, 4, 5].all(twirls => answers.has(twirls))
 }
