@@ -1,17 +1,14 @@
 // The chef's special, which is a new puzzle every time.
 import icons { Icon }
 import random
-import ./rules/chef { Order, invent }
+import ./rules/chef { invent, special_order }
 import ./rules/dish { Dish }
-
-// A higher par would take too long to confirm while the player waits.
-const order = Order { noodles: 4, meatballs: 4, olives: 5, par: 3 }
 
 fn cook_special() -> Dish {
   var rng = random.new(Random.below(1_000_000_000))
   loop {
     await sleep(10ms)
-    puzzle = invent(edit rng, order) else continue
+    puzzle = invent(edit rng, special_order) else continue
     return Dish { name: "Chef's Special", note: "Tangled to order, just for you.", puzzle }
   }
 }

@@ -1,14 +1,19 @@
 // Invents puzzles. The chef twirls a tangle first, and puts the meatballs on squares whose riders
 // ended up together, so there's always a way to finish. Olives then block every shorter way.
 import random { Rng }
-import ./meal { twirled }
+import ./meal { is_finished, is_shortest_finish, outcome_of, played, takes_more_than, twirled }
 import ./noodle { Noodle }
 import ./plate { Plate, Topping }
 import ./solver { solve }
 import ./square { Square, all_squares }
 import ./tangle { tangle }
 
+part proofs/chef
+
 pub data Order { noodles: Int, meatballs: Size, olives: Size, par: Int } where par >= 2
+
+// What the page orders. A higher par would take too long to confirm while the player waits.
+pub const special_order = Order { noodles: 4, meatballs: 4, olives: 5, par: 3 }
 
 // A plate, and a shortest way to finish it.
 pub data Puzzle { plate: Plate, solution: List<Square> }
@@ -30,6 +35,10 @@ const rehearsals = 60
 
 // Makes one attempt, which often comes to nothing.
 pub fn invent(edit rng: Rng, order: Order) -> Puzzle? {
+  claim if result is some(puzzle) {
+    puzzle.solution.size == order.par and is_shortest_finish(puzzle.plate, puzzle.solution)
+  }
+
   noodles = tangle(edit rng, order.noodles)
   var plans = List<List<Square>>()
   for _ in 0..rehearsals { plans.push(random_twirls(edit rng, noodles, order.par)) }
@@ -46,8 +55,26 @@ pub fn invent(edit rng: Rng, order: Order) -> Puzzle? {
     olives.push(try rng.choice(swept.filter(seat => spare.has(seat))))
   }
 
+  spec searched = garnish(noodles, meatballs, olives)
   decoys = rng.sample(spare.filter(seat => not olives.has(seat)), order.olives - olives.size)
-  Puzzle { plate: garnish(noodles, meatballs, olives + decoys), solution }
+  plate = garnish(noodles, meatballs, olives + decoys)
+  if not finishes(plate, solution) { return none }
+  proof olives_never_help(searched, plate, order.par - 1)
+  Puzzle { plate, solution }
+}
+
+// Whether these twirls take the plate from scattered to a mouthful.
+fn finishes(plate: Plate, forks: [Square]) -> Bool {
+  claim result == (outcome_of(plate) == :scattered and is_finished(played(plate, forks)))
+
+  var reached = copy plate
+  for done, fork in forks {
+    invariant played(reached, forks[done..]) == played(plate, forks)
+
+    reached = twirled(reached, fork)
+  }
+
+  outcome_of(plate) == :scattered and outcome_of(reached) is :mouthful(_)
 }
 
 fn garnish(noodles: [Noodle], meatballs: [Square], olives: [Square]) -> Plate {

@@ -1,4 +1,6 @@
-import ./meal { outcome_of }
+import ./kitchen { has_clear_crossings }
+import ./meal { Meal }
+import ./model { fewest_twirls }
 
 fn keep_inventing(seed: Int, order: Order) -> Puzzle {
   var rng = random.new(seed)
@@ -19,4 +21,19 @@ test "an invented puzzle has what was ordered, and can be finished in par but no
     for fork in forks { plate = twirled(plate, fork) }
     expect outcome_of(plate) is :mouthful(_)
   }
+}
+
+test "a special has what the page orders, and brute force finds the same par" {
+  set_time_limit(5m)
+  puzzle = keep_inventing(each(0..12), special_order)
+  (noodles, toppings) = (puzzle.plate.noodles, puzzle.plate.toppings)
+  expect noodles.size == 4 and has_clear_crossings(noodles)
+  expect toppings.count(it => it.kind == :meatball) == 4 and toppings.size == 9
+  expect Set.of(toppings.map(it => it.square)).size == 9
+  expect toppings.all(it => noodles.count(noodle => noodle.touches(it.square)) == 1)
+  expect puzzle.par() == 3 and fewest_twirls(puzzle.plate, 3) == 3
+
+  var meal = Meal(puzzle.plate)
+  for fork in puzzle.solution { expect meal.twirl(fork) }
+  expect meal.outcome() is :mouthful(_)
 }
