@@ -1,5 +1,5 @@
 import test_tabs { css }
-import ./diner { color_beside, egg, pixel_of, plate_label, point, shows, sit_down, text_of }
+import ./diner { color_beside, egg, pixel_of, plate_label, point, shows, sit_down, text_of, twirl }
 
 with test_tabs
 
@@ -79,4 +79,18 @@ test "pointing puts a dot where each rider would stop" {
   point(tab, "D4")
   (brown, green) = ("#6b3016", "#56780c")
   expect ["D4", "E5", "C7"].map(name => color_beside(tab, name, 0.12)) == [brown, brown, green]
+}
+
+test "after a twirl, pointing shows the next one on what's left" {
+  tab = sit_down()
+  twirl(tab, "D4")
+  tab.hover(css("h1"))
+  expect shows(tab, "E7", egg) and shows(tab, "F2", egg)
+
+  // The meatballs in D4 and E5 would ride to F5 and G4, and the olive in C7 to C4.
+  point(tab, "G3")
+  expect not shows(tab, "E7", egg) and shows(tab, "D7", egg)
+  expect not shows(tab, "F2", egg) and color_beside(tab, "F3", 0.45) == egg
+  (brown, green) = ("#6b3016", "#56780c")
+  expect ["F5", "G4", "C4"].map(name => color_beside(tab, name, 0.12)) == [brown, brown, green]
 }
