@@ -1,5 +1,6 @@
 // What a person does at the table, for the page tests to share.
 import test_tabs { BrowserTab, TestColor, css, open_tab }
+import ./picture/point { Point }
 import ./rules/kitchen { at }
 
 // Most tests ask for reduced motion, so that a twirl is over at once.
@@ -56,6 +57,12 @@ pub fn shows(tab: BrowserTab, name: Str, color: Str) -> Bool {
 pub fn color_beside(tab: BrowserTab, name: Str, squares: F64) -> Text {
   (x, y) = pixel_of(tab, name)
   hex(tab.color_at(css("#plate"), x + squares * square_width(tab), y))
+}
+
+// The colors at these points, which are measured in squares from the middle of the plate.
+pub fn colors_at(tab: BrowserTab, points: [Point]) -> List<Text> {
+  scale = square_width(tab)
+  points.map(it => hex(tab.color_at(css("#plate"), (it.x + 6.3) * scale, (it.y + 6.3) * scale)))
 }
 
 fn hex(color: TestColor) -> Text { "#{color.r.hex(2)}{color.g.hex(2)}{color.b.hex(2)}" }

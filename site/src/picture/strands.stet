@@ -1,5 +1,6 @@
 // The noodles, and the sauce that shows where they've been.
 import browser
+import math { pi }
 import ../rules/noodle { Noodle }
 import ./flavor { Flavor, flavor_of }
 import ./layout { Layout, Span, along, curve }
@@ -53,8 +54,22 @@ fn draw_bridge(pen: Pen, path: Noodle, span: Span, center: F64, flavor: Flavor) 
 
   line(pen, stretch(path, span, center, 0.36), edge_width, flavor.edge)
   line(pen, stretch(path, span, center, 0.4), noodle_width, flavor.color)
+  for (end, outward) in [(span.from, -0.01), (span.to, 0.01)] {
+    if (end - center).abs() < 0.45 { draw_tip(pen, along(path, end), along(path, end + outward), flavor) }
+  }
+
   draw_shine(pen, stretch(path, span, center, 0.5), flavor)
   pen.line_cap = :round
+}
+
+// A bridge is cut off square, so without this its rounded tip would lie under the lower strand.
+fn draw_tip(pen: Pen, tip: Point, ahead: Point, flavor: Flavor) {
+  heading = (ahead.y - tip.y).atan2(ahead.x - tip.x)
+  pen.begin_path()
+  pen.arc(tip.x, tip.y, edge_width / 2.0, heading - 0.55 * pi, heading + 0.55 * pi)
+  pen.fill_style = flavor.edge
+  pen.fill()
+  disc(pen, tip, noodle_width / 2.0, flavor.color)
 }
 
 // The curve within `reach` of `center`, as far as the noodle still covers it.

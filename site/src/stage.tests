@@ -1,0 +1,118 @@
+// A player reads the over-and-under order from the picture, so these read it from the pixels.
+import test_tabs { BrowserTab, css, wait }
+import ./diner { choose, colors_at, egg, sit_down, text_of, tomato, twirl }
+import ./picture/flavor { flavor_of }
+import ./picture/layout { along, distance_to }
+import ./picture/point { Point, center_of }
+import ./rules/kitchen { at }
+import ./rules/meal { after_pulls, twirled }
+import ./rules/menu { dishes }
+import ./rules/plate { Plate }
+import ./rules/square { Square, all_squares }
+
+with test_tabs
+
+// `spot` is on both strands, and clear of the upper one's shine.
+data Crossing { square: Square, upper: Int, spot: Point }
+
+// The order comes from the plate as it was served, since it must never change.
+fn crossings_of(served: Plate) -> List<Crossing> {
+  all_squares.filter(square => served.noodles.count(it => it.touches(square)) > 1).map(square => {
+    upper = served.top_noodle(square) else panic("two noodles are there")
+    path = served.noodles[upper]
+    Crossing {
+      square,
+      upper,
+      spot: along(path, distance_to(path, square)) + Point { x: 0.06, y: 0.06 },
+    }
+  })
+}
+
+fn Crossing.is_in_view(self, plate: Plate) -> Bool {
+  plate.noodles[@upper].touches(@square) and not plate.toppings.any(it => it.square == @square)
+}
+
+// A planted fork leans up and to the right.
+fn Crossing.is_behind(self, fork: Square) -> Bool {
+  (right, up) = (@square.column - fork.column, fork.row - @square.row)
+  0 <= right <= 2 and 0 <= up <= 2 and (right - up).abs() <= 1
+}
+
+fn expect_upper_strands(tab: BrowserTab, crossings: [Crossing]) {
+  for index, color in colors_at(tab, crossings.map(it => it.spot)) {
+    name = crossings[index].square.name()
+    expect (name, color) == (name, "{flavor_of(crossings[index].upper).color}")
+  }
+}
+
+test "every dish shows the same strand on top at each crossing, from one twirl to the next" {
+  set_time_limit(5m)
+  tab = sit_down()
+  var looks = 0
+  for dish in dishes {
+    choose(tab, dish.name)
+    var plate = dish.puzzle.plate
+    for fork in dish.puzzle.solution {
+      tab.hover(css("h1"))
+      in_view = crossings_of(dish.puzzle.plate).filter(it => it.is_in_view(plate))
+      expect_upper_strands(tab, in_view)
+      looks += in_view.size
+      twirl(tab, fork.name())
+      plate = twirled(plate, fork)
+    }
+  }
+
+  expect looks > 200
+}
+
+test "the same strand stays on top while the fork winds" {
+  set_time_limit(5m)
+  tab = sit_down(is_animated: true)
+  dish = dishes.first_where(it => it.name == "Arcobaleno") else panic("no such dish")
+  choose(tab, dish.name)
+  var plate = dish.puzzle.plate
+  for fork in dish.puzzle.solution {
+    stages = List.filled_by(4, pulls => after_pulls(plate, fork, pulls))
+    in_view = crossings_of(dish.puzzle.plate)
+      .filter(it => not it.is_behind(fork) and stages.all(stage => it.is_in_view(stage)))
+    expect in_view.size >= 4
+
+    twirl(tab, fork.name())
+    for _ in 0..13 {
+      wait(100ms)
+      expect text_of(tab, "#remark") == "Twirling…"
+      expect_upper_strands(tab, in_view)
+    }
+
+    wait(100ms)
+    plate = twirled(plate, fork)
+  }
+}
+
+test "the tip of an upper strand stays on top as it's drawn across the lower one" {
+  set_time_limit(5m)
+  tab = sit_down()
+
+  // The egg noodle now ends in C5, where it runs down over the tomato one.
+  twirl(tab, "B3 B3 B3")
+  tab.set_reduced_motion(false)
+  twirl(tab, "B3")
+  wait(300ms)
+
+  egg_edge = "#b07d1c"
+  downward = List.filled_by(76, step => center_of(at("C5")) + Point { y: 0.015 * F64(step) - 0.6 })
+  var frames = 0
+  loop {
+    colors = colors_at(tab, downward)
+    tip = colors.find_last(egg) else break
+
+    // It's unbroken as far as its tip, which ends in its own outline.
+    expect not colors[..tip].has(tomato)
+    expect colors[tip..tip + 5].has(egg_edge)
+    frames += 1
+    wait(50ms)
+  }
+
+  expect frames >= 8
+  expect colors_at(tab, downward).has(tomato)
+}
