@@ -155,9 +155,17 @@ proof fn spoiled_for_good(plate: Plate, forks: [Square]) {
 
 pub type Meal { pub readonly plate: Plate, pub readonly twirls: Int }
 
-pub fn Meal.new(take plate: Plate) -> Meal { Meal { plate, twirls: 0 } }
+pub fn Meal.new(take plate: Plate) -> Meal {
+  claim result.plate == old plate and result.twirls == 0
 
-pub fn Meal.outcome(self) -> Outcome { outcome_of(@plate) }
+  Meal { plate, twirls: 0 }
+}
+
+pub fn Meal.outcome(self) -> Outcome {
+  claim result == outcome_of(@plate)
+
+  outcome_of(@plate)
+}
 
 // Returns false, and costs nothing, if the meal is over or the square is bare.
 pub fn Meal.twirl(edit self, fork: Square) -> Bool {
