@@ -93,4 +93,5 @@ test "after a twirl, pointing shows the next one on what's left" {
   expect not shows(tab, "F2", egg) and color_beside(tab, "F3", 0.45) == egg
   (brown, green) = ("#6b3016", "#56780c")
   expect ["F5", "G4", "C4"].map(name => color_beside(tab, name, 0.12)) == [brown, brown, green]
+  expect shows(tab, "C5", green)
 }
