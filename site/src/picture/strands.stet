@@ -55,7 +55,9 @@ fn draw_bridge(pen: Pen, path: Noodle, span: Span, center: F64, flavor: Flavor) 
   line(pen, stretch(path, span, center, 0.36), edge_width, flavor.edge)
   line(pen, stretch(path, span, center, 0.4), noodle_width, flavor.color)
   for (end, outward) in [(span.from, -0.01), (span.to, 0.01)] {
-    if (end - center).abs() < 0.45 { draw_tip(pen, along(path, end), along(path, end + outward), flavor) }
+    if (end - center).abs() < 0.45 {
+      draw_tip(pen, along(path, end), along(path, end + outward), flavor)
+    }
   }
 
   draw_shine(pen, stretch(path, span, center, 0.5), flavor)

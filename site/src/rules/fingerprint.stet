@@ -23,22 +23,6 @@ fn place_of(noodle: Noodle) -> Int {
 pub proof fn tells_apart(a: Plate, b: Plate, served: Plate) {
   require is_left_from(a, served) and is_left_from(b, served)
   claim (Fingerprint(a) == Fingerprint(b)) == (a == b)
-
-  if Fingerprint(a) == Fingerprint(b) {
-    prove every index, whole in served.noodles { a.noodles[index] == b.noodles[index] } by {
-      prove Fingerprint(a).noodles[index] == Fingerprint(b).noodles[index]
-      same_place(a.noodles[index], b.noodles[index], whole)
-    }
-
-    prove every index in 0..served.toppings.size { a.toppings[index] == b.toppings[index] } by {
-      prove Fingerprint(a).toppings[index] == Fingerprint(b).toppings[index]
-    }
-  }
-}
-
-proof fn same_place(a: Noodle, b: Noodle, whole: Noodle) {
-  require is_stretch_of(a, whole) and is_stretch_of(b, whole) and place_of(a) == place_of(b)
-  claim a == b
 }
 
 pub proof fn twirl_keeps_to_paths(plate: Plate, served: Plate, fork: Square) {

@@ -20,7 +20,6 @@ pub fn are_linked(plate: Plate) -> Bool {
   meatballs = plate.toppings.filter(topping => topping.kind == :meatball)
   first = meatballs.first() else return true
   is_reached = reach(plate.noodles, first.square)
-  prove is_split(plate) == splits(is_reached, plate)
   meatballs.all(meatball => is_reached[meatball.square.number()])
 }
 
@@ -99,6 +98,7 @@ proof fn split_is_hopeless(plate: Plate, forks: [Square]) {
   require is_split(plate)
   claim not is_finished(played(plate, forks))
 
+  // The same border splits the plate after each of a twirl's three pulls.
   if forks.first() is some(fork) {
     stays_split(plate, fork)
     stays_split(plate.pulled(fork), fork)

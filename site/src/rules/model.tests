@@ -51,7 +51,10 @@ fn board_of(plate: Plate) -> Board {
     }
   }
 
-  for edit stack in strands { stack.sort_by(it => -plate.noodles[it.noodle].pieces[it.position].height) }
+  for edit stack in strands {
+    stack.sort_by(it => -plate.noodles[it.noodle].pieces[it.position].height)
+  }
+
   Board {
     paths: plate.noodles.map(noodle => noodle.pieces.map(piece => cell(piece.square))),
     strands,
@@ -75,11 +78,17 @@ fn Board.pull(self, edit state: State, caught: [Strand]) {
   for held in caught {
     if not state.has(held) { continue }
     (first, last) = state.ends[held.noodle]
-    state.ends[held.noodle] = if first == last { (0, -1) } else { (min(first + 1, held.position), max(last - 1, held.position)) }
+    state.ends[held.noodle] = if first == last {
+      (0, -1)
+    } else {
+      (min(first + 1, held.position), max(last - 1, held.position))
+    }
   }
 }
 
 fn Board.is_won(self, state: State) -> Bool {
   mouth = state.places[@is_meatball.find(true) else return false]
-  every topping in 0..state.places.size { (state.places[topping] == mouth) == @is_meatball[topping] }
+  every topping in 0..state.places.size {
+    (state.places[topping] == mouth) == @is_meatball[topping]
+  }
 }

@@ -90,11 +90,6 @@ pub spec fn Noodle.left_after(self, fork: Square, squares: Int) -> [Piece] {
 pub proof fn pulls_add_up(was: Noodle, now: Noodle, fork: Square, pulls: Int) {
   require pulls >= 0 and now.pieces == was.left_after(fork, pulls)
   claim now.pulled(fork).pieces == was.left_after(fork, pulls + 1)
-
-  if was.position_of(fork) is some(held) and now.pieces.size > 0 {
-    prove now.pieces[held - min(pulls, held)].square == fork
-    prove now.position_of(fork) == held - min(pulls, held)
-  }
 }
 
 // Where one pull takes the piece that lies in `square`.

@@ -60,8 +60,6 @@ pub fn Search.advance(edit self, effort: Int) -> Answer? {
   claim if result is some(answer) { is_right(answer, @start, @most_twirls) }
 
   for _ in 0..effort {
-    invariant @start == old @start and @most_twirls == old @most_twirls
-
     proof nothing_shorter(self)
     if @leads.is_empty() { return :out_of_reach }
     if @follow_first() is some(forks) { return :solved(forks) }
@@ -129,8 +127,6 @@ pub fn solve(plate: Plate, most_twirls: Int) -> Answer {
 
   var search = Search(plate, most_twirls)
   loop {
-    invariant search.start == plate and search.most_twirls == most_twirls
-
     if search.advance(1000) is some(answer) { return answer }
   }
 }

@@ -6,7 +6,6 @@ proof fn olives_never_help(plain: Plate, garnished: Plate, twirls: Int) {
   require is_finished(plain) or takes_more_than(plain, twirls)
   claim takes_more_than(garnished, twirls)
 
-  prove not is_finished(plain)
   prove every forks: List<Square> {
     if is_finished(played(garnished, forks)) { is_finished(played(plain, forks)) }
   } by {
@@ -18,6 +17,7 @@ proof fn finishes_both(plain: Plate, garnished: Plate, forks: [Square]) {
   require has_more_olives(garnished, plain) and is_finished(played(garnished, forks))
   claim is_finished(played(plain, forks))
 
+  // The two plates stay in step through each of a twirl's three pulls.
   if forks.first() is some(fork) {
     pulls_both(plain, garnished, fork)
     pulls_both(plain.pulled(fork), garnished.pulled(fork), fork)

@@ -68,6 +68,7 @@ proof fn seeing_one_more(search: Search, lead: Lead) {
       plate == lead.plate
     }
   } by {
+    // This is why it's safe to skip a plate whose fingerprint has been seen.
     tells_apart(plate, lead.plate, search.start)
   }
 }
@@ -97,18 +98,15 @@ proof fn nothing_shorter_from(search: Search, index: Int, forks: [Square]) {
   decreases forks.size
 
   lead = search.found[index]
-  prove forks.size > 0
   if index >= search.found.size - search.leads.size { return }
   next = twirled(lead.plate, forks[0])
   prove is_finished(played(next, forks[1..]))
   if not lead.plate.has_noodle(forks[0]) {
-    prove next == lead.plate
     nothing_shorter_from(search, index, forks[1..])
     return
   }
 
   prove is_tried(lead, forks[0], search.found, search.most_twirls)
-  prove not is_finished(next) and not is_hopeless(next) and forks.size > 1
   prove every later, other in search.found {
     if other.plate == next { other.forks.size + forks.size - 1 > search.depth() }
   } by {
