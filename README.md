@@ -25,29 +25,48 @@ The page is written in Stet, whose pages are experimental. It has only been trie
 
 ## What's proved
 
-These hold for every plate and every square. The claims are in [site/src/rules](site/src/rules).
+These hold for every plate and every square, of calls that return. The claims are in [site/src/rules](site/src/rules), and the warning's are in [words.stet](site/src/words.stet).
+
+The brief's rules:
 
 - **Each noodle's length on the plate plus its length on the fork never changes,** in a pull or a whole twirl.
-- **A topping moves only with the uppermost strand beneath it.** In each pull it goes one square along that strand toward the fork, if the fork has caught that strand and it isn't there yet. Otherwise it stays put.
+- **A topping moves only with the uppermost strand beneath it.** In each pull it goes to the neighboring square along that strand toward the fork, if the fork has caught that strand and it isn't there yet. Otherwise it stays put.
 - **Strands keep their over-and-under order at every crossing that remains,** in a pull or a whole twirl.
-- A pull takes just the loose ends of the noodles under the fork, and leaves the other noodles alone.
-- A pull never loses a topping, parts two that share a square, or takes the last noodle from under one that isn't at the fork.
+
+Play:
+
+- No noodle jumps a square, crosses itself or leaves the plate, and no two are level in a square. So wherever there's a noodle, just one is uppermost.
+- A twirl is three pulls and nothing else. It takes three squares from each end of the noodles under the fork, or as far as the fork, and leaves the other noodles alone.
+- A twirl never loses or adds a topping, changes its kind, or parts two that share a square. A pull never takes the last noodle from under one that isn't at the fork.
 - A plate counts as a mouthful exactly when one square has every meatball and no olive.
-- A twirl is counted exactly when the meal isn't over and the square has a noodle. Otherwise nothing changes.
-- Recording a score never loses an earlier one, or makes it worse.
+- A meal starts at no twirls. One is counted exactly when the meal isn't over and the square has a noodle. Otherwise nothing changes.
+- Recording a score keeps the better of the old and the new for that dish, and changes no other dish's.
+
+What the player is told:
+
+- The remark on a plate is a warning exactly when an olive has joined a meatball, or no chain of noodles links the meatballs. No twirls can then finish that plate.
+- When the solver answers for an unfinished plate, its twirls finish the plate and no fewer would, or else there's no finish within its limit. That it answers at all, and how soon, is only tested.
+- No special can be finished under its par.
+
+## What's checked as it runs
+
+- Each noodle and plate is checked when it's made, and refused if it has a jump, level strands or anything else that's ruled out above. It's proved that only those are refused, and that play can't lead to one.
+- The chef plays each special's solution through, and starts again if that doesn't end in a mouthful.
 
 ## What's only tested
 
-- That a twirl is three pulls, and that no plate is served with two strands level at a crossing.
-- That every dish on the menu can be finished in par and no sooner. This relies on the solver, which is compared with brute force on 24 random plates. The chef's inventions are checked on a sample.
-- Hints, the warning that the meatballs are cut off, stars, Undo and saving.
-- The picture, its animation and the controls. Page tests play every dish, and read back the figures and some of the canvas's pixels.
+- **The menu's pars.** Each dish's solution is played, and the proved solver finds none shorter. A second model of the game, which shares no code with the rules, gets the same par for all sixteen by trying every twirl.
+- That the chef comes up with a special, and that it has what the page orders, on twelve seeds.
+- Which squares make up the plate, and that noodles cross in pairs and at right angles.
+- **The order of strands in the picture.** Page tests read the pixel at each crossing that no topping hides, on every dish before each twirl of its solution. They also read one dish's crossings while the fork winds, and follow one strand's tip across another.
+- **The preview.** Its routes are compared with the twirl for every square of every dish: as served, along its solution, and while it's eaten at random. Its pixels are read on one dish.
+- The page around the rules: that it passes them the right plate, its sentences, hints, stars, Undo, saving, the controls, and the rest of the picture. Page tests play every dish, and read back the figures and some of the canvas's pixels.
 
 The sound switch is tested, but nobody has listened to the sounds.
 
 ## The code
 
-- site/src/rules has the game, the solver, the chef and the menu, with no vars or views.
+- site/src/rules has the game, the solver, the chef and the menu, with no vars or views. The solver's and the chef's lemmas are in its proofs folder.
 - site/src/picture paints a scene on the canvas, and has no vars either.
 - The rest of site/src has the page's state (game, aim, hint and sound) and its views.
 
