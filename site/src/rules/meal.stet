@@ -162,7 +162,8 @@ pub fn Meal.new(take plate: Plate) -> Meal {
 }
 
 pub fn Meal.outcome(self) -> Outcome {
-  claim result == outcome_of(@plate)
+  claim every square: Square { (result == :mouthful(square)) == is_mouthful(@plate, square) }
+  claim (result is :spoiled(_)) == is_spoiled(@plate)
 
   outcome_of(@plate)
 }
