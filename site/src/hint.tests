@@ -52,3 +52,12 @@ test "a hint that's overtaken by Undo never arrives" {
   wait(5s)
   expect text_of(tab, "#remark") == "The meatballs are in 6 squares. Gather them into one."
 }
+
+test "a hint doesn't send the player back from a plate that can still be finished" {
+  tab = sit_down()
+  choose(tab, "Carbonara")
+  twirl(tab, "E1")
+  expect not hear_hint(tab).contains("undo") and tab.count(css("#remark.trouble")) == 0
+  twirl(tab, "A3 D8 C2 C2")
+  expect text_of(tab, "#remark") == "One mouthful, and not an olive in it."
+}
