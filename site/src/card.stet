@@ -3,16 +3,9 @@ import icons { Icon }
 import ./game
 import ./hint
 import ./picture/flavor { flavor_of }
-import ./words { Remark }
+import ./words
 
-live remark = most_pressing_remark()
-
-fn most_pressing_remark() -> Remark {
-  if game.is_winding { return Remark { text: "Twirling…" } }
-  if hint.advice is some(advice) { return words.advice(advice) }
-  if game.missed is some(square) { return words.miss(square) }
-  words.progress(game.meal)
-}
+live remark = words.most_pressing(game.meal, game.is_winding, hint.advice, game.missed)
 
 pub view Heading() {
   <hgroup class="dish">

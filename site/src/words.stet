@@ -28,12 +28,21 @@ pub fn contents(plate: Plate, square: Square) -> Text {
   "{square.name()}: {if layers.is_empty() { "bare plate" } else { layers.join(" over ") }}"
 }
 
-pub data Remark { text: Text, is_trouble: Bool = false }
+// Other files can only get one from `most_pressing`, so its claims cover all that the card says.
+pub type Remark { pub readonly text: Text, pub readonly is_trouble: Bool = false }
 
-pub fn progress(meal: Meal) -> Remark {
-  claim result.is_trouble == (meal.outcome() is :spoiled(_) or is_split(meal.plate))
-
+pub fn most_pressing(meal: Meal, is_winding: Bool, hinted: Advice?, missed: Square?) -> Remark {
   // The player is never told to go back from a plate that could still be finished.
+  claim if result.is_trouble { is_hopeless(meal.plate) }
+
+  if is_winding { return Remark { text: "Twirling…" } }
+  if hinted is some(given) { return advice(given) }
+  if missed is some(square) { return miss(square) }
+  progress(meal)
+}
+
+fn progress(meal: Meal) -> Remark {
+  claim result.is_trouble == (meal.outcome() is :spoiled(_) or is_split(meal.plate))
   claim if result.is_trouble { is_hopeless(meal.plate) }
 
   match meal.outcome() {
@@ -52,11 +61,11 @@ pub fn progress(meal: Meal) -> Remark {
   }
 }
 
-pub fn miss(square: Square) -> Remark {
+fn miss(square: Square) -> Remark {
   Remark { text: "There's no noodle at {square.name()}, so that didn't count." }
 }
 
-pub fn advice(given: Advice) -> Remark {
+fn advice(given: Advice) -> Remark {
   match given {
     :thinking => Remark { text: "The waiter is thinking…" }
     :twirl(fork, left) => Remark {
