@@ -6,7 +6,7 @@ import ./rules/square { Square }
 // Looking any further ahead would keep the player waiting too long.
 pub const foresight = 3
 
-pub type Advice = thinking | twirl(fork: Square, twirls_left: Int) | turn_back
+pub type Advice = thinking | twirl(fork: Square, twirls_left: Int) | none_in_sight
 
 pub var advice: Advice? = none
 pub live square: Square? = if @advice is some(:twirl(fork, _)) { fork } else { none }
@@ -26,7 +26,7 @@ pub action ask() {
     await sleep(1ms)
     match search.advance(20) {
       some(:solved(forks)) => @advice = :twirl(forks[0], forks.size)
-      some(:out_of_reach) => @advice = :turn_back
+      some(:out_of_reach) => @advice = :none_in_sight
       none => continue
     }
   }

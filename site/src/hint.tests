@@ -37,7 +37,7 @@ test "a hint says when no finish is in sight, and goes when the plate changes" {
   expect hear_hint(tab) == "Try B5. You can finish in 2 more twirls."
   choose(tab, "Nonna's Knot")
   twirl(tab, "I3")
-  expect hear_hint(tab) == "There's no finish within 3 more twirls. Try undoing one."
+  expect hear_hint(tab) == "There's no finish within 3 more twirls. There may be a longer one."
   tab.click("Undo")
   expect text_of(tab, "#remark") == "The meatballs are in 6 squares. Gather them into one."
 }

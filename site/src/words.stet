@@ -71,9 +71,8 @@ fn advice(given: Advice) -> Remark {
     :twirl(fork, left) => Remark {
       text: "Try {fork.name()}. You can finish in {left.with_noun("more twirl", "more twirls")}.",
     }
-    :turn_back => Remark {
-      text: "There's no finish within {foresight} more twirls. Try undoing one.",
-      is_trouble: true,
+    :none_in_sight => Remark {
+      text: "There's no finish within {foresight} more twirls. There may be a longer one.",
     }
   }
 }
