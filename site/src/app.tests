@@ -129,3 +129,14 @@ test "the verdict waits until the fork has lifted the mouthful" {
   wait(2s)
   expect text_of(tab, ".verdict h2") == "Perfetto!"
 }
+
+test "the warning that the meatballs are cut off outlasts a bare square and a hint" {
+  tab = sit_down()
+  choose(tab, "All Change")
+  twirl(tab, "C2 C2 I5")
+  warning = "The noodles no longer link the meatballs. Undo, or start over."
+  expect text_of(tab, "#remark.trouble") == warning
+  tab.click("Hint")
+  wait(1s)
+  expect text_of(tab, "#remark.trouble") == warning
+}
