@@ -32,6 +32,9 @@ pub fn contents(plate: Plate, square: Square) -> Text {
 pub type Remark { pub readonly text: Text, pub readonly is_trouble: Bool = false }
 
 pub fn most_pressing(meal: Meal, is_winding: Bool, hinted: Advice?, missed: Square?) -> Remark {
+  claim result.is_trouble
+    == (not is_winding and (meal.outcome() is :spoiled(_) or is_split(meal.plate)))
+
   // The player is never told to go back from a plate that could still be finished.
   claim if result.is_trouble { is_hopeless(meal.plate) }
 
@@ -42,9 +45,6 @@ pub fn most_pressing(meal: Meal, is_winding: Bool, hinted: Advice?, missed: Squa
 }
 
 fn progress(meal: Meal) -> Remark {
-  claim result.is_trouble == (meal.outcome() is :spoiled(_) or is_split(meal.plate))
-  claim if result.is_trouble { is_hopeless(meal.plate) }
-
   match meal.outcome() {
     :mouthful(_) => Remark { text: "One mouthful, and not an olive in it." }
     :spoiled(square) => Remark {
