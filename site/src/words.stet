@@ -39,9 +39,11 @@ pub fn most_pressing(meal: Meal, is_winding: Bool, hinted: Advice?, missed: Squa
   claim if result.is_trouble { is_hopeless(meal.plate) }
 
   if is_winding { return Remark { text: "Twirling…" } }
+  standing = progress(meal)
+  if standing.is_trouble { return standing }
   if hinted is some(given) { return advice(given) }
   if missed is some(square) { return miss(square) }
-  progress(meal)
+  standing
 }
 
 fn progress(meal: Meal) -> Remark {
