@@ -61,3 +61,14 @@ test "a hint doesn't send the player back from a plate that can still be finishe
   twirl(tab, "A3 D8 C2 C2")
   expect text_of(tab, "#remark") == "One mouthful, and not an olive in it."
 }
+
+test "a player who opens differently but can still make par is shown how" {
+  set_time_limit(2m)
+  tab = sit_down()
+  choose(tab, "Sunday Lunch")
+  twirl(tab, "D2")
+  expect hear_hint(tab) == "Try B3. You can finish in 4 more twirls."
+  twirl(tab, "B3")
+  for _ in 0..3 { twirl(tab, hear_hint(tab)[4..6]) }
+  expect text_of(tab, ".verdict p") == "You took 5 twirls. It can't be done in fewer."
+}
