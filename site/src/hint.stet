@@ -3,10 +3,7 @@ import ./game
 import ./rules/solver { Search }
 import ./rules/square { Square }
 
-// Looking any further ahead would keep the player waiting too long.
-pub const foresight = 3
-
-pub type Advice = thinking | twirl(fork: Square, twirls_left: Int) | none_in_sight
+pub type Advice = thinking | twirl(fork: Square, twirls_left: Int) | none_within(twirls: Int)
 
 pub var advice: Advice? = none
 pub live square: Square? = if @advice is some(:twirl(fork, _)) { fork } else { none }
@@ -21,12 +18,13 @@ pub action ask() {
   }
 
   @advice = :thinking
+  foresight = game.dish.foresight(game.meal.twirls)
   var search = Search(game.meal.plate, foresight)
   while @advice == :thinking {
     await sleep(1ms)
     match search.advance(20) {
       some(:solved(forks)) => @advice = :twirl(forks[0], forks.size)
-      some(:out_of_reach) => @advice = :none_in_sight
+      some(:out_of_reach) => @advice = :none_within(foresight)
       none => continue
     }
   }

@@ -1,5 +1,5 @@
 // Sentences about a plate.
-import ./hint { Advice, foresight }
+import ./hint { Advice }
 import ./picture/flavor { flavor_of }
 import ./rules/links { are_linked, is_split }
 import ./rules/meal { Meal, is_hopeless }
@@ -73,8 +73,8 @@ fn advice(given: Advice) -> Remark {
     :twirl(fork, left) => Remark {
       text: "Try {fork.name()}. You can finish in {left.with_noun("more twirl", "more twirls")}.",
     }
-    :none_in_sight => Remark {
-      text: "There's no finish within {foresight} more twirls. There may be a longer one.",
+    :none_within(twirls) => Remark {
+      text: "There's no finish within {twirls} more twirls. There may be a longer one.",
     }
   }
 }

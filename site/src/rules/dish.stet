@@ -16,3 +16,11 @@ pub fn Dish.stars(self, twirls: Int) -> Int {
   extra = twirls - @puzzle.par()
   if extra <= 0 { 3 } else if extra == 1 { 2 } else { 1 }
 }
+
+// How many twirls a hint looks ahead. Each one more makes the player wait about ten times as long.
+pub fn Dish.foresight(self, twirls_taken: Size) -> Int {
+  // No way of making par is too far ahead to see.
+  claim twirls_taken + result >= @puzzle.par()
+
+  3
+}
