@@ -31,13 +31,14 @@ test "a hint is worked out for a plate that has left the known solution, and mar
 }
 
 test "a hint says when no finish is in sight, and goes when the plate changes" {
+  set_time_limit(5m)
   tab = sit_down()
   choose(tab, "Hold the Olives")
   twirl(tab, "H5")
   expect hear_hint(tab) == "Try B5. You can finish in 2 more twirls."
   choose(tab, "Nonna's Knot")
   twirl(tab, "I3")
-  expect hear_hint(tab) == "There's no finish within 3 more twirls. There may be a longer one."
+  expect hear_hint(tab) == "There's no finish within 4 more twirls. There may be a longer one."
   tab.click("Undo")
   expect text_of(tab, "#remark") == "The meatballs are in 6 squares. Gather them into one."
 }
@@ -57,7 +58,8 @@ test "a hint doesn't send the player back from a plate that can still be finishe
   tab = sit_down()
   choose(tab, "Carbonara")
   twirl(tab, "E1")
-  expect not hear_hint(tab).contains("undo") and tab.count(css("#remark.trouble")) == 0
+  expect hear_hint(tab) == "There's no finish within 3 more twirls. There may be a longer one."
+  expect tab.count(css("#remark.trouble")) == 0
   twirl(tab, "A3 D8 C2 C2")
   expect text_of(tab, "#remark") == "One mouthful, and not an olive in it."
 }

@@ -22,5 +22,5 @@ pub fn Dish.foresight(self, twirls_taken: Size) -> Int {
   // No way of making par is too far ahead to see.
   claim twirls_taken + result >= @puzzle.par()
 
-  3
+  max(3, @puzzle.par() - twirls_taken)
 }
