@@ -95,3 +95,10 @@ test "after a twirl, pointing shows the next one on what's left" {
   expect ["F5", "G4", "C4"].map(name => color_beside(tab, name, 0.12)) == [brown, brown, green]
   expect shows(tab, "C5", green)
 }
+
+test "a double click is one twirl with reduced motion too" {
+  tab = sit_down()
+  point(tab, "D4")
+  tab.double_click(css("#plate"))
+  expect text_of(tab, "#twirls") == "1"
+}
