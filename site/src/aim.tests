@@ -1,5 +1,8 @@
-import test_tabs { css }
-import ./diner { color_beside, egg, pixel_of, plate_label, point, shows, sit_down, text_of, twirl }
+import test_tabs { css, wait }
+import ./diner {
+  a_moment, click_square, color_beside, egg, pixel_of, plate_label, point, shows, sit_down, text_of,
+  twirl,
+}
 
 with test_tabs
 
@@ -62,6 +65,7 @@ test "a dish can be played with keys alone" {
   for key in ["left", "left", "space"] { tab.press(key) }
   expect text_of(tab, "#twirls") == "1"
   for key in [each("z", "r"), "right", "enter"] { tab.press(key) }
+  wait(a_moment)
   expect text_of(tab, "#twirls") == "1" and tab.is_focused("Next dish")
 }
 
@@ -101,4 +105,34 @@ test "a double click is one twirl with reduced motion too" {
   point(tab, "D4")
   tab.double_click(css("#plate"))
   expect text_of(tab, "#twirls") == "1"
+}
+
+test "two quick presses of any kind are one twirl, and a later one is another" {
+  set_time_limit(2m)
+  tab = sit_down(is_animated: each(false, true))
+  (x, y) = pixel_of(tab, "A6")
+  point(tab, "A6")
+  means = each("mouse", "finger", "enter", "space")
+  for _ in 0..2 {
+    match means {
+      "mouse" => click_square(tab, "A6")
+      "finger" => {
+        tab.finger_down(css("#plate"), x, y)
+        tab.finger_up()
+      }
+      else => tab.press_in(css("#plate"), means)
+    }
+
+    wait(300ms)
+  }
+
+  expect text_of(tab, "#twirls") == "1"
+  wait(1s)
+  click_square(tab, "E5")
+
+  // The verdict isn't there yet for a second press to dismiss.
+  wait(300ms)
+  expect text_of(tab, "#twirls") == "2" and tab.count(css(".verdict")) == 0
+  wait(2.5s)
+  expect text_of(tab, ".verdict h2") == "Molto bene!"
 }

@@ -1,6 +1,6 @@
 import test_tabs { css, wait }
 import ./diner {
-  choose, egg, meatball, olive, plate_label, shows, sit_down, text_of, tomato, twirl,
+  choose, click_square, egg, meatball, olive, plate_label, shows, sit_down, text_of, tomato, twirl,
 }
 
 with test_tabs
@@ -53,7 +53,7 @@ test "an olive stops play until its twirl is undone" {
 
 test "a double click is one twirl, and its riders take time to arrive" {
   tab = sit_down(is_animated: true)
-  twirl(tab, "D4 D4")
+  for _ in 0..2 { click_square(tab, "D4") }
   expect shows(tab, "F7", olive)
   wait(2s)
   expect shows(tab, "C7", olive) and not shows(tab, "F7", olive)
@@ -62,7 +62,7 @@ test "a double click is one twirl, and its riders take time to arrive" {
 
 test "Undo in the middle of a twirl puts the picture back at once" {
   tab = sit_down(is_animated: true)
-  twirl(tab, "E5")
+  click_square(tab, "E5")
   wait(800ms)
   expect not shows(tab, "F7", olive)
   tab.click("Undo")
@@ -105,7 +105,7 @@ test "the player is told when the meatballs have been cut off from each other" {
 
 test "a dish that's ordered in the middle of a winning twirl starts clean, and the win is kept" {
   tab = sit_down(is_animated: true)
-  twirl(tab, "E5")
+  click_square(tab, "E5")
   choose(tab, "All Change")
   expect shows(tab, "C6", meatball)
   wait(3s)
@@ -123,7 +123,7 @@ test "pressing things at random never breaks the page" {
 
 test "the verdict waits until the fork has lifted the mouthful" {
   tab = sit_down(is_animated: true)
-  twirl(tab, "E5")
+  click_square(tab, "E5")
   wait(1s)
   expect text_of(tab, "#remark") == "Twirling…" and tab.count(css(".verdict")) == 0
   wait(2s)

@@ -1,5 +1,5 @@
 // What a person does at the table, for the page tests to share.
-import test_tabs { BrowserTab, TestColor, css, open_tab }
+import test_tabs { BrowserTab, TestColor, css, open_tab, wait }
 import ./picture/point { Point }
 import ./rules/kitchen { at }
 
@@ -24,11 +24,19 @@ pub fn point(tab: BrowserTab, name: Str) {
   tab.point_at(css("#plate"), x, y)
 }
 
+pub fn click_square(tab: BrowserTab, name: Str) {
+  point(tab, name)
+  tab.pointer_down()
+  tab.pointer_up()
+}
+
+// Longer than a double click.
+pub const a_moment = 600ms
+
 pub fn twirl(tab: BrowserTab, names: Str) {
   for name in names.words() {
-    point(tab, name)
-    tab.pointer_down()
-    tab.pointer_up()
+    click_square(tab, name)
+    wait(a_moment)
   }
 }
 

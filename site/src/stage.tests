@@ -1,6 +1,6 @@
 // A player reads the over-and-under order from the picture, so these read it from the pixels.
 import test_tabs { BrowserTab, css, wait }
-import ./diner { choose, colors_at, egg, sit_down, text_of, tomato, twirl }
+import ./diner { choose, click_square, colors_at, egg, sit_down, text_of, tomato, twirl }
 import ./picture/flavor { flavor_of }
 import ./picture/layout { along, distance_to }
 import ./picture/point { Point, center_of }
@@ -77,7 +77,7 @@ test "the same strand stays on top while the fork winds" {
       .filter(it => not it.is_behind(fork) and stages.all(stage => it.is_in_view(stage)))
     expect in_view.size >= 4
 
-    twirl(tab, fork.name())
+    click_square(tab, fork.name())
     for _ in 0..13 {
       wait(100ms)
       expect text_of(tab, "#remark") == "Twirling…"
@@ -96,7 +96,7 @@ test "the tip of an upper strand stays on top as it's drawn across the lower one
   // The egg noodle now ends in C5, where it runs down over the tomato one.
   twirl(tab, "B3 B3 B3")
   tab.set_reduced_motion(false)
-  twirl(tab, "B3")
+  click_square(tab, "B3")
   wait(300ms)
 
   egg_edge = "#b07d1c"
