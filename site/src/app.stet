@@ -44,7 +44,7 @@ view Page() {
     </header>
     <div class="stage">
       <Stage/>
-      if game.outcome is :mouthful(_) and game.motion is none { <Verdict/> }
+      if game.outcome is :mouthful(_) and game.is_at_rest { <Verdict/> }
     </div>
     <aside class="paper">
       <Controls/>

@@ -26,12 +26,12 @@ pub live outcome = @meal.outcome()
 pub live next_dish = dishes.get((dishes.find(@dish) else dishes.size) + 1)
 pub live is_winding = @motion?.is_winding() else false
 pub live can_undo = @history.can_undo()
-
-// A press does nothing while the fork is winding, so a double click is one twirl.
 pub live can_twirl = @outcome == :scattered and not @is_winding
+pub live is_at_rest = @motion is none and not pause.running
 
 pub fn twirl(fork: Square) {
-  if not @can_twirl { return }
+  // A press does nothing just after a twirl, so a double click is one twirl.
+  if not @can_twirl or pause.running { return }
   before = @meal
   if not @meal.twirl(fork) {
     @missed = fork
@@ -43,6 +43,7 @@ pub fn twirl(fork: Square) {
   if @outcome is :mouthful(_) and dishes.has(@dish) { save_score(@dish.name, @meal.twirls) }
   if Window.matches_media("(prefers-reduced-motion: reduce)") {
     sound.play_outcome(@outcome)
+    pause()
   } else {
     mouthful = if @outcome is :mouthful(square) { some(square) } else { none }
     play_out(Motion { start: before.plate, fork, mouthful })
@@ -67,6 +68,13 @@ action play_out(first: Motion) {
   @motion = none
 }
 
+// With reduced motion there's nothing to play out, so this waits for as long as a double click.
+action pause() {
+  restart if running
+
+  await sleep(500ms)
+}
+
 pub fn take_back() {
   if @history.undo(edit @meal) { settle() }
 }
@@ -87,4 +95,5 @@ fn settle() {
   @missed = none
   @motion = none
   play_out.stop()
+  pause.stop()
 }
