@@ -136,3 +136,17 @@ test "two quick presses of any kind are one twirl, and a later one is another" {
   wait(2.5s)
   expect text_of(tab, ".verdict h2") == "Molto bene!"
 }
+
+test "a key that's still held from the winning twirl doesn't dismiss the verdict" {
+  set_time_limit(2m)
+  tab = sit_down(is_animated: each(false, true))
+  key = each("space", "enter")
+  tab.press("left")
+  tab.key_down(key)
+  wait(3s)
+  tab.key_repeat(key)
+  tab.key_up(key)
+  expect text_of(tab, ".dish h2, .verdict h2") == "One Twirl | Perfetto!"
+  tab.press(key)
+  expect text_of(tab, ".dish h2") == "Hold the Olives"
+}
