@@ -23,7 +23,8 @@ pub view Verdict() {
         "It can be done in {@par}."
       }
     </p>
-    <div class="buttons">
+    // Space may still be held from the winning twirl.
+    <div class="buttons" on.keydown={if event.repeat and event.key == " " { event.prevent_default() }}>
       <button on.click={game.start_over()}>"Play again"</button>
       if game.next_dish is some(next) {
         <button class="primary" autofocus on.click={game.serve(next)}>"Next dish"</button>
