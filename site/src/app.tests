@@ -140,3 +140,9 @@ test "the warning that the meatballs are cut off outlasts a bare square and a hi
   wait(1s)
   expect text_of(tab, "#remark.trouble") == warning
 }
+
+test "the whole plate fits a small phone on its side" {
+  tab = sit_down()
+  tab.resize(640, 360)
+  expect tab.bounding_box(css("#plate")).height <= 360.0
+}
