@@ -146,3 +146,17 @@ test "the whole plate fits a small phone on its side" {
   tab.resize(640, 360)
   expect tab.bounding_box(css("#plate")).height <= 360.0
 }
+
+test "any window can show the whole plate, and leaves a finger room to scroll beside it" {
+  set_time_limit(2m)
+  tab = sit_down()
+  for width in [320, 400, 568, 667, 703, 704, 844, 1280] {
+    for height in [320, 400, 640, 900] {
+      tab.resize(width, height)
+      plate = tab.bounding_box(css("#plate"))
+      expect plate.width == plate.height and not tab.overflows_horizontally(css("html"))
+      expect 250.0 <= plate.width <= F64(min(width, height))
+      expect plate.width + 44.0 <= F64(max(width, height))
+    }
+  }
+}
