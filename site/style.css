@@ -30,7 +30,8 @@ main {
   min-height: 100dvh;
 }
 
-.stage { position: relative }
+/* A finger on the plate can't scroll, so the plate never fills the window. */
+.stage { position: relative; justify-self: center; width: min(100%, 85svh) }
 
 #plate {
   display: block;
@@ -207,7 +208,7 @@ dialog.help li + li { margin-top: 0.4rem }
     padding-right: 1.25rem;
   }
 
-  .stage { grid-area: 1 / 1 / 5; align-self: center; position: sticky; inset-block: 0 }
+  .stage { grid-area: 1 / 1 / 5; align-self: center; width: 100%; position: sticky; inset-block: 0 }
   .paper { gap: 0.9rem; margin: 0; padding: 1.25rem }
   header.paper { grid-area: 2 / 2; margin-block: 0.75rem }
   aside.paper { grid-area: 3 / 2; margin-bottom: 0.75rem }
