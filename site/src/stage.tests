@@ -116,3 +116,13 @@ test "the tip of an upper strand stays on top as it's drawn across the lower one
   expect frames >= 8
   expect colors_at(tab, downward).has(tomato)
 }
+
+test "the picture stays sharp as the window moves from screen to screen" {
+  tab = sit_down()
+  for (ratio, pixels) in [(2.0, "1600"), (1.5, "1200"), (1.0, "800"), (2.0, "1600")] {
+    tab.resize(1280, 800, pixel_ratio: ratio)
+    wait(200ms)
+    expect tab.attribute(css("#plate"), "width") == pixels
+    expect_upper_strands(tab, crossings_of(dishes[0].puzzle.plate))
+  }
+}
