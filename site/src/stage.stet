@@ -21,6 +21,14 @@ fn measure(canvas: HTMLCanvasElement) {
   @pixels = (F64(canvas.client_width) * window.device_pixel_ratio).to_int_clamped(1, 4096)
 }
 
+// A move to another screen can change the pixels without resizing anything.
+task follow_screen {
+  loop {
+    _ = await window.match_media("(resolution: {window.device_pixel_ratio}dppx)").next_change()
+    measure(document.element("canvas#plate"))
+  }
+}
+
 fn keep_painted(canvas: HTMLCanvasElement) {
   pen = canvas.get_context("2d") else return
   measure(canvas)
