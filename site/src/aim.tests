@@ -150,3 +150,11 @@ test "a key that's still held from the winning twirl doesn't dismiss the verdict
   tab.press(key)
   expect text_of(tab, ".dish h2") == "Hold the Olives"
 }
+
+const outline = "#2b4f9c"
+
+test "the aimed square is outlined even when it's the hinted one" {
+  tab = sit_down()
+  for key in ["h", "left"] { tab.press(key) }
+  expect color_beside(tab, "E5", -0.475) == outline
+}
