@@ -1,8 +1,11 @@
+import math { tau }
 import test_tabs { css, wait }
 import ./diner {
-  a_moment, click_square, color_beside, egg, pixel_of, plate_label, point, shows, sit_down, text_of,
-  twirl,
+  a_moment, choose, click_square, color_beside, colors_at, egg, pixel_of, plate_label, point, shows,
+  sit_down, text_of, twirl,
 }
+import ./picture/point as geometry { center_of, polar }
+import ./rules/square { all_squares }
 
 with test_tabs
 
@@ -157,4 +160,20 @@ test "the aimed square is outlined even when it's the hinted one" {
   tab = sit_down()
   for key in ["h", "left"] { tab.press(key) }
   expect color_beside(tab, "E5", -0.475) == outline
+}
+
+test "nothing on the plate hides the aimed square's outline" {
+  set_time_limit(2m)
+  tab = sit_down()
+
+  // This leaves heaps, crossings, loose ends and bare squares, and a hint.
+  choose(tab, "Nonna's Knot")
+  twirl(tab, "F3 C1 B3 F7")
+  tab.press("h")
+  corners = List.filled_by(4, corner => polar(0.61, tau * (F64(corner) + 0.5) / 4.0))
+  for square in all_squares {
+    point(tab, square.name())
+    colors = colors_at(tab, corners.map(corner => center_of(square) + corner))
+    expect (square.name(), colors) == (square.name(), List.filled(4, "{outline}"))
+  }
 }
