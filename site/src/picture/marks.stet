@@ -22,6 +22,11 @@ pub fn draw_aim(pen: Pen, layout: Layout, fork: Square) {
   trace_tile(pen, center_of(fork))
   pen.fill_style = halo_color
   pen.fill()
+}
+
+// With a keyboard, only this shows where the fork will go, so it's drawn over everything else.
+pub fn draw_aim_outline(pen: Pen, fork: Square) {
+  trace_tile(pen, center_of(fork))
   stroke(pen, 0.07, aim_color)
 }
 

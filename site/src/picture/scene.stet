@@ -6,7 +6,7 @@ import ../rules/square { Square }
 import ./crockery { draw_crockery }
 import ./fork { draw_fork }
 import ./layout { Layout }
-import ./marks { draw_aim, draw_hint, draw_landings, draw_lost_ends, draw_routes, draw_warning }
+import ./marks { draw_aim, draw_aim_outline, draw_hint, draw_landings, draw_lost_ends, draw_routes, draw_warning }
 import ./motion { Motion, raised, resting }
 import ./mouthful { draw_glory, draw_speared_meatballs }
 import ./paint { Pen }
@@ -55,6 +55,8 @@ pub fn draw_scene(pen: Pen, scene: Scene) {
     if scene.aim is some(fork) { draw_landings(pen, scene.served, scene.plate, fork) }
     draw_fork(pen, pose, layout.before)
   }
+
+  if scene.aim is some(fork) { draw_aim_outline(pen, fork) }
 }
 
 pub fn draw_thumbnail(pen: Pen, plate: Plate) {
