@@ -66,3 +66,10 @@ test "two tabs add to the same scores, and each keeps its own plate" {
   first.click("Menu")
   expect text_of(first, "#earned") == "6 of 48 stars"
 }
+
+test "the page opens whatever number has been saved as a score" {
+  tab = sit_down()
+  tab.store(:local, "scores", `{"best":{"One Twirl":-9223372036854775808}}`)
+  tab.reload()
+  expect text_of(tab, ".dish h2") == "Hold the Olives"
+}
