@@ -13,6 +13,10 @@ pub fn Dish.new(name: Str, note: Str, recipe: Recipe, forks: Str) -> Dish {
 }
 
 pub fn Dish.stars(self, twirls: Int) -> Int {
+  // The count may come from the browser's storage, so it can be any number.
+  claim never panics
+  claim result == 3 - min(max(twirls - @puzzle.solution.size, 0), 2)
+
   extra = twirls - @puzzle.par()
   if extra <= 0 { 3 } else if extra == 1 { 2 } else { 1 }
 }
