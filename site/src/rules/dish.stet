@@ -17,8 +17,8 @@ pub fn Dish.stars(self, twirls: Int) -> Int {
   claim never panics
   claim result == 3 - min(max(twirls - @puzzle.solution.size, 0), 2)
 
-  extra = twirls - @puzzle.par()
-  if extra <= 0 { 3 } else if extra == 1 { 2 } else { 1 }
+  par = @puzzle.par()
+  if twirls <= par { 3 } else if twirls == par + 1 { 2 } else { 1 }
 }
 
 // How many twirls a hint looks ahead. Each one more makes the player wait about ten times as long.
