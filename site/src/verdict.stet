@@ -24,7 +24,10 @@ pub view Verdict() {
       }
     </p>
     // Space may still be held from the winning twirl.
-    <div class="buttons" on.keydown={if event.repeat and event.key == " " { event.prevent_default() }}>
+    <div
+      class="buttons"
+      on.keydown={if event.repeat and event.key == " " { event.prevent_default() }}
+    >
       <button on.click={game.start_over()}>"Play again"</button>
       if game.next_dish is some(next) {
         <button class="primary" autofocus on.click={game.serve(next)}>"Next dish"</button>

@@ -6,7 +6,9 @@ import ../rules/square { Square }
 import ./crockery { draw_crockery }
 import ./fork { draw_fork }
 import ./layout { Layout }
-import ./marks { draw_aim, draw_aim_outline, draw_hint, draw_landings, draw_lost_ends, draw_routes, draw_warning }
+import ./marks {
+  draw_aim, draw_aim_outline, draw_hint, draw_landings, draw_lost_ends, draw_routes, draw_warning,
+}
 import ./motion { Motion, raised, resting }
 import ./mouthful { draw_glory, draw_speared_meatballs }
 import ./paint { Pen }
