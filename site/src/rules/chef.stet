@@ -22,8 +22,14 @@ pub fn Puzzle.par(self) -> Int { @solution.size }
 
 // The rest of the solution, if this plate is one that it passes through.
 pub fn Puzzle.solution_from(self, plate: Plate) -> List<Square>? {
+  claim if result is some(rest) {
+    not rest.is_empty() and played(plate, rest) == played(@plate, @solution)
+  }
+
   var reached = copy @plate
   for index, fork in @solution {
+    invariant played(reached, @solution[index..]) == played(@plate, @solution)
+
     if reached == plate { return @solution[index..] }
     reached = twirled(reached, fork)
   }

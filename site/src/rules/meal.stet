@@ -1,6 +1,6 @@
 // One attempt at a plate: its twirls, and how it ends.
 import ./noodle { pulls_add_up }
-import ./plate { Plate, keeps_crossings, keeps_lengths }
+import ./plate { Kind, Plate, Topping, keeps_crossings, keeps_lengths }
 import ./square { Square }
 
 pub const pulls_per_twirl = 3
@@ -75,6 +75,9 @@ pub fn outcome_of(plate: Plate) -> Outcome {
   claim (result is :mouthful(_)) == is_finished(plate)
   claim (result is :spoiled(_)) == is_spoiled(plate)
   claim if result is :spoiled(_) { is_hopeless(plate) }
+  claim if result is :spoiled(square) {
+    every kind: Kind { plate.toppings.has(Topping { kind, square }) }
+  }
 
   prove every forks: List<Square> {
     if is_spoiled(plate) { not is_finished(played(plate, forks)) }
