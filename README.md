@@ -11,6 +11,13 @@ Point at a square to see what a twirl would do, and click to make it. With a fin
 
 The page is written in Stet, whose pages are experimental. It has only been tried in Chromium.
 
+## Questions for the owner
+
+- **Should a meal survive?** A reload, Start over (one press of R) or another dish throws away the twirls so far, and Undo can't bring them back. A special is gone for good after a reload or another dish. The page could save both, and let Undo take back Start over.
+- **Should a hint look further?** It can miss a finish that's over par, such as the one of eight more twirls after H3 on Arrabbiata, and then says that there may be one. Each further twirl takes about ten times as long to search, and four can take six seconds.
+- **Should more dead ends get a warning?** Some plates can't be finished although the meatballs are still linked, as after E6 on Two at Once, and the page doesn't say so. Finding them all can take a search of millions of plates.
+- **Should a crossing show through its toppings?** They hide which strand is on top, just where that decides their next move. Only the preview tells.
+
 ## How the brief was read
 
 [SPEC.md](SPEC.md) leaves these open.
@@ -20,7 +27,8 @@ The page is written in Stet, whose pages are experimental. It has only been trie
 - **A rider drops off** where its noodle dives under another, since the other is then the uppermost strand beneath it.
 - **Noodles cross in pairs,** at right angles, and none crosses itself.
 - **Par is the fewest twirls possible.** It earns three stars, one twirl more earns two, and any other finish earns one. A bare square, Undo and hints cost nothing.
-- **A hint** follows the dish's known solution. Once you've left that, it looks three twirls ahead, so it can miss a longer finish.
+- **A hint** follows the dish's known solution. Once you've left that, it looks three twirls ahead, or as far as par if that's further.
+- **A double click is one twirl.** A press does nothing while the fork winds, or with reduced motion, for half a second after a twirl.
 - **The browser keeps** your best score for each dish on the menu, and the sound switch. It doesn't keep specials or a half-eaten plate, and a reload serves the first dish that you haven't finished.
 
 ## What's proved
@@ -44,7 +52,10 @@ Play:
 
 What the player is told:
 
-- The remark on a plate is a warning exactly when an olive has joined a meatball, or no chain of noodles links the meatballs. No twirls can then finish that plate.
+- Once the fork has stopped winding, the remark is a warning exactly when an olive has joined a meatball, or no chain of noodles links the meatballs. No twirls can then finish that plate. A hint or a bare square never raises a warning or hides one.
+- The square where a plate is found to be spoiled has both an olive and a meatball.
+- A hint looks at least as far ahead as par. One that's taken from a dish's solution leads to the plate that the solution ends on.
+- A finish earns three stars at par, two for one twirl more, and one after that.
 - When the solver answers for an unfinished plate, its twirls finish the plate and no fewer would, or else there's no finish within its limit. That it answers at all, and how soon, is only tested.
 - No special can be finished under its par.
 
@@ -60,7 +71,7 @@ What the player is told:
 - Which squares make up the plate, and that noodles cross in pairs and at right angles.
 - **The order of strands in the picture.** Page tests read the pixel at each crossing that no topping hides, on every dish before each twirl of its solution. They also read one dish's crossings while the fork winds, and follow one strand's tip across another.
 - **The preview.** Its routes are compared with the twirl for every square of every dish: as served, along its solution, and while it's eaten at random. Its pixels are read on one dish.
-- The page around the rules: that it passes them the right plate, its sentences, hints, stars, Undo, saving, the controls, and the rest of the picture. Page tests play every dish, and read back the figures and some of the canvas's pixels.
+- The page around the rules: that it passes them the right plate and shows their answers, the wording of its sentences, Undo, saving, the controls, the layout, and the rest of the picture. Page tests play every dish, and read back the figures and some of the canvas's pixels.
 
 The sound switch is tested, but nobody has listened to the sounds.
 
