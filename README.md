@@ -15,7 +15,7 @@ The page is written in Stet, whose pages are experimental. It has only been trie
 
 - **Should a meal survive?** A reload, Start over (one press of R) or another dish throws away the twirls so far, and Undo can't bring them back. A special is gone for good after a reload or another dish. The page could save both, and let Undo take back Start over.
 - **Should a hint look further?** It can miss a finish that's over par, such as the one of eight more twirls after H3 on Arrabbiata, and then says that there may be one. Each further twirl takes about ten times as long to search, and four can take six seconds.
-- **Should more dead ends get a warning?** Some plates can't be finished although the meatballs are still linked, as after E6 on Two at Once, and the page doesn't say so. Finding them all can take a search of millions of plates.
+- **Should more dead ends get a warning?** Some plates can't be finished although the meatballs are still linked, as after E6 on Two at Once, and the page doesn't say so. Finding them all can take a search of over a million plates.
 - **Should a crossing show through its toppings?** They hide which strand is on top, just where that decides their next move. Only the preview tells.
 
 ## How the brief was read
@@ -44,6 +44,7 @@ The brief's rules:
 Play:
 
 - No noodle jumps a square, crosses itself or leaves the plate, and no two are level in a square. So wherever there's a noodle, just one is uppermost.
+- A twirl always ends, and can't panic unless the stack runs out.
 - A twirl is three pulls and nothing else. It takes three squares from each end of the noodles under the fork, or as far as the fork, and leaves the other noodles alone.
 - A twirl never loses or adds a topping, changes its kind, or parts two that share a square. A pull never takes the last noodle from under one that isn't at the fork.
 - A plate counts as a mouthful exactly when one square has every meatball and no olive.
@@ -56,7 +57,7 @@ What the player is told:
 - The square where a plate is found to be spoiled has both an olive and a meatball.
 - A hint looks at least as far ahead as par. One that's taken from a dish's solution leads to the plate that the solution ends on.
 - A finish earns three stars at par, two for one twirl more, and one after that.
-- When the solver answers for an unfinished plate, its twirls finish the plate and no fewer would, or else there's no finish within its limit. That it answers at all, and how soon, is only tested.
+- When the solver answers for an unfinished plate, its twirls finish the plate and no fewer would, or else there's no finish within its limit. Each slice of its search ends. That the slices come to an answer, and how soon, is only tested.
 - No special can be finished under its par.
 
 ## What's checked as it runs

@@ -17,6 +17,8 @@ pub fn twirled(plate: Plate, fork: Square) -> Plate {
   }
 
   claim plate.has_noodle(fork) or result == plate
+  claim terminates
+  claim never panics except ["deep recursion"]
 
   // A twirl is three pulls and nothing else, so each topping rides the top strand all the way.
   claim result == plate.pulled(fork).pulled(fork).pulled(fork)

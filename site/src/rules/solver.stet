@@ -57,6 +57,7 @@ pub fn Search.new(take plate: Plate, most_twirls: Int) -> Search {
 // Tries every twirl on up to `effort` more plates. Returns none if there's no answer yet.
 pub fn Search.advance(edit self, effort: Int) -> Answer? {
   claim @start == old @start and @most_twirls == old @most_twirls
+  claim terminates
   claim if result is some(answer) { is_right(answer, @start, @most_twirls) }
 
   for _ in 0..effort {
