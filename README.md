@@ -11,13 +11,6 @@ Point at a square to see what a twirl would do, and click to make it. With a fin
 
 The page is written in Stet, whose pages are experimental. It has only been tried in Chromium.
 
-## Questions for the owner
-
-- **Should a meal survive?** A reload, Start over (one press of R) or another dish throws away the twirls so far, and Undo can't bring them back. A special is gone for good after a reload or another dish. The page could save both, and let Undo take back Start over.
-- **Should a hint look further?** It can miss a finish that's over par, such as the one of eight more twirls after H3 on Arrabbiata, and then says that there may be one. Each further twirl takes about ten times as long to search, and four can take six seconds.
-- **Should more dead ends get a warning?** Some plates can't be finished although the meatballs are still linked, as after E6 on Two at Once, and the page doesn't say so. Finding them all can take a search of over a million plates.
-- **Should a crossing show through its toppings?** They hide which strand is on top, just where that decides their next move. Only the preview tells.
-
 ## How the brief was read
 
 [SPEC.md](SPEC.md) leaves these open.
@@ -27,9 +20,25 @@ The page is written in Stet, whose pages are experimental. It has only been trie
 - **A rider drops off** where its noodle dives under another, since the other is then the uppermost strand beneath it.
 - **Noodles cross in pairs,** at right angles, and none crosses itself.
 - **Par is the fewest twirls possible.** It earns three stars, one twirl more earns two, and any other finish earns one. A bare square, Undo and hints cost nothing.
-- **A hint** follows the dish's known solution. Once you've left that, it looks three twirls ahead, or as far as par if that's further.
+- **A hint** follows the dish's known solution. Once you've left that, it looks three twirls ahead, or as far as par if that's further. So it can miss a longer finish, and then says that there may be one.
+- **Only two dead ends get a warning:** an olive that has joined a meatball, and meatballs that no noodles link. Others don't, such as E6 on Two at Once.
 - **A double click is one twirl.** A press does nothing while the fork winds, or with reduced motion, for half a second after a twirl.
-- **The browser keeps** your best score for each dish on the menu, and the sound switch. It doesn't keep specials or a half-eaten plate, and a reload serves the first dish that you haven't finished.
+
+## What the browser keeps
+
+- **Your best score for each dish on the menu,** and the sound switch. A reload, Start over or Undo never changes a score. Specials aren't scored.
+- **The unfinished meal of each dish on the menu, and of the latest special.** Coming back to one by any way restores its plate and count, and Undo goes back through its twirls. A spoiled meal is unfinished. A dish whose meal was finished is served fresh.
+- **The latest special,** which the menu offers until another is cooked.
+- **The dish that was last on the table,** which a reload serves. If its meal was finished, a reload serves the first dish that has no stars, or else One Twirl.
+- Undo takes back Start over, until the next twirl, dish or reload. Start over on a fresh plate does nothing.
+- With two tabs open, the latest change to a dish's meal is the one kept. Neither tab's plate changes under its player.
+- A kept meal that's damaged or impossible is dropped, and nothing else is.
+
+## What the picture shows
+
+- **Toppings on a crossing** show which strand they ride on, which is the uppermost beneath them.
+- **The preview** tells the toppings that would leave from those that would stay. It marks a square as a clash exactly when the twirl would end with an olive and a meatball there.
+- **The rows' and columns' labels** are dark, and in type of at least 11 pixels in a window 390 wide.
 
 ## What's proved
 
