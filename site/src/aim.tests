@@ -177,3 +177,15 @@ test "nothing on the plate hides the aimed square's outline" {
     expect (square.name(), colors) == (square.name(), List.filled(4, "{outline}"))
   }
 }
+
+test "a press that's held while the menu opens doesn't twirl" {
+  tab = sit_down()
+  point(tab, "D4")
+  tab.pointer_down()
+  tab.press("m")
+  tab.pointer_up()
+  expect tab.count(css("dialog.menu")) == 1 and text_of(tab, "#twirls") == "0"
+  tab.click("Close")
+  twirl(tab, "D4")
+  expect text_of(tab, "#twirls") == "1" and plate_label(tab).contains("Meatballs: D4, E5, D4.")
+}
