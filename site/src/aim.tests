@@ -189,3 +189,30 @@ test "a press that's held while the menu opens doesn't twirl" {
   twirl(tab, "D4")
   expect text_of(tab, "#twirls") == "1" and plate_label(tab).contains("Meatballs: D4, E5, D4.")
 }
+
+test "opening a dialog cancels any press, even if the dialog closes before it's let go" {
+  set_time_limit(3m)
+  tab = sit_down()
+  (x, y) = pixel_of(tab, "D4")
+  is_finger = each(false, true)
+  for (target, key) in [
+    (css("#plate"), "m"), (css("#plate"), "?"), ("Menu", "enter"), ("How to play", "enter"),
+  ] {
+    for closes_first in [false, true] {
+      if is_finger {
+        tab.finger_down(css("#plate"), x, y)
+      } else {
+        point(tab, "D4")
+        tab.pointer_down()
+      }
+
+      tab.press_in(target, key)
+      expect tab.count(css("dialog")) == 1
+      if closes_first { tab.press("escape") }
+      if is_finger { tab.finger_up() } else { tab.pointer_up() }
+      expect (key, text_of(tab, "#twirls")) == (key, "0")
+      expect tab.count(css("dialog")) == if closes_first { 0 } else { 1 }
+      tab.press("escape")
+    }
+  }
+}
