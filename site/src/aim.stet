@@ -25,6 +25,8 @@ pub fn release(event: PointerEvent) {
   if square_under(event) is some(fork) { game.twirl(fork) }
 }
 
+pub fn cancel_press() { @pressing = none }
+
 pub fn leave(event: PointerEvent) {
   if is_other_finger(event) { return }
   @pressing = none

@@ -22,9 +22,15 @@ fn perform(chosen: Action) {
     :undo => game.take_back()
     :start_over => game.start_over()
     :hint => hint.ask()
-    :menu => @overlay = :menu
-    :help => @overlay = :help
+    :menu => open(:menu)
+    :help => open(:help)
   }
+}
+
+fn open(dialog: Overlay) {
+  // The plate would still hear a held press being let go, from behind the dialog.
+  aim.cancel_press()
+  @overlay = dialog
 }
 
 view Page() {

@@ -57,6 +57,8 @@ pub view Stage() {
     on.pointerup={aim.release(event)}
     on.pointerleave={aim.leave(event)}
     on.pointercancel={aim.leave(event)}
+    // A lifted finger would also click whatever has opened beneath it.
+    on.touchend={event.prevent_default()}
     on.keydown.enter.prevent={aim.confirm(event)}
     on.keydown.space.prevent={aim.confirm(event)}
   ></canvas>
