@@ -74,3 +74,12 @@ test "a player who opens differently but can still make par is shown how" {
   for _ in 0..3 { twirl(tab, hear_hint(tab)[4..6]) }
   expect text_of(tab, ".verdict p") == "You took 5 twirls. It can't be done in fewer."
 }
+
+test "a bare square is remarked on while a hint shows, and the hint stays" {
+  tab = sit_down()
+  tab.press("h")
+  twirl(tab, "I5")
+  expect text_of(tab, "#remark")
+    == "There's no noodle at I5, so that didn't count. Try E5. You can finish in 1 more twirl."
+  expect color_beside(tab, "E5", -0.475) == "#e59400" and text_of(tab, "#twirls") == "0"
+}
