@@ -38,6 +38,12 @@ pub fn most_pressing(meal: Meal, is_winding: Bool, hinted: Advice?, missed: Squa
   // The player is never told to go back from a plate that could still be finished.
   claim if result.is_trouble { is_hopeless(meal.plate) }
 
+  // Only a warning or a winding fork keeps a bare square or a hint from being answered.
+  claim if not is_winding and not result.is_trouble {
+    (if missed is some(square) { result.text.starts_with(miss(square).text) })
+      and (if hinted is some(given) { result.text.ends_with(advice(given).text) })
+  }
+
   if is_winding { return Remark { text: "Twirling…" } }
   standing = progress(meal)
   if standing.is_trouble { return standing }
