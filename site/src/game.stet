@@ -50,6 +50,8 @@ pub fn twirl(fork: Square) {
   }
 }
 
+pub fn forget_miss() { @missed = none }
+
 fn save_score(name: Str, twirls: Int) { @saved.change(it => it.record(name, twirls)) }
 
 action play_out(first: Motion) {

@@ -12,6 +12,7 @@ pub action ask() {
   skip if running
 
   if not game.can_twirl { return }
+  game.forget_miss()
   if game.dish.puzzle.solution_from(game.meal.plate) is some(forks) {
     @advice = :twirl(forks[0], forks.size)
     return

@@ -83,3 +83,9 @@ test "a bare square is remarked on while a hint shows, and the hint stays" {
     == "There's no noodle at I5, so that didn't count. Try E5. You can finish in 1 more twirl."
   expect color_beside(tab, "E5", -0.475) == "#e59400" and text_of(tab, "#twirls") == "0"
 }
+
+test "a hint doesn't bring up a bare square that was pressed before it" {
+  tab = sit_down()
+  twirl(tab, "I5")
+  expect hear_hint(tab) == "Try E5. You can finish in 1 more twirl."
+}

@@ -47,9 +47,12 @@ pub fn most_pressing(meal: Meal, is_winding: Bool, hinted: Advice?, missed: Squa
   if is_winding { return Remark { text: "Twirling…" } }
   standing = progress(meal)
   if standing.is_trouble { return standing }
-  if hinted is some(given) { return advice(given) }
-  if missed is some(square) { return miss(square) }
-  standing
+  match (missed, hinted) {
+    (some(square), some(given)) => Remark { text: "{miss(square).text} {advice(given).text}" }
+    (some(square), none) => miss(square)
+    (none, some(given)) => advice(given)
+    (none, none) => standing
+  }
 }
 
 fn progress(meal: Meal) -> Remark {
