@@ -158,12 +158,41 @@ proof fn spoiled_for_good(plate: Plate, forks: [Square]) {
   if forks.first() is some(fork) { spoiled_for_good(twirled(plate, fork), forks[1..]) }
 }
 
-pub type Meal { pub readonly plate: Plate, pub readonly twirls: Int }
+// Each of these twirls finds a noodle, on a plate that's neither finished nor spoiled.
+pub spec fn can_be_played(served: Plate, forks: [Square]) -> Bool {
+  every done, fork in forks {
+    reached = played(served, forks[..done])
+    outcome_of(reached) == :scattered and reached.has_noodle(fork)
+  }
+}
 
-pub fn Meal.new(take plate: Plate) -> Meal {
-  claim result.plate == old plate and result.twirls == 0
+// `forks` has the square of each twirl so far.
+pub type Meal {
+  pub readonly served: Plate,
+  pub readonly forks: List<Square>,
+  pub readonly plate: Plate,
+  pub readonly twirls: Int,
+}
+  claim @plate == played(@served, @forks) and @twirls == @forks.size
+  claim can_be_played(@served, @forks)
 
-  Meal { plate, twirls: 0 }
+pub fn Meal.new(served: Plate) -> Meal {
+  claim result.served == served and result.plate == served and result.twirls == 0
+
+  Meal { served, forks: [], plate: served, twirls: 0 }
+}
+
+// Returns none if these twirls couldn't have been played.
+pub fn Meal.replay(served: Plate, forks: [Square]) -> Meal? {
+  claim (result is not none) == can_be_played(served, forks)
+  claim if result is some(meal) { meal.served == served and meal.forks == forks }
+
+  var meal = Meal(served)
+  for fork in forks {
+    if not meal.twirl(fork) { return none }
+  }
+
+  meal
 }
 
 pub fn Meal.outcome(self) -> Outcome {
@@ -180,10 +209,12 @@ pub fn Meal.twirl(edit self, fork: Square) -> Bool {
     @plate == twirled(old @plate, fork) and @twirls == old @twirls + 1
   }
 
+  claim if result { @served == old @served and @forks == old @forks + [fork] }
   claim if not result { identical(self, old self) }
 
   if @outcome() != :scattered or not @plate.has_noodle(fork) { return false }
   @plate = twirled(@plate, fork)
+  @forks.push(fork)
   @twirls += 1
   true
 }
