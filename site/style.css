@@ -97,6 +97,8 @@ h2, h3 { font-family: var(--font-heading) }
   &.trouble { background: #fbdcd3; color: #84200f }
 }
 
+#unkept { margin: 0; color: #84200f; font-size: 0.875rem; text-align: center }
+
 .buttons {
   display: flex;
   flex-wrap: wrap;

@@ -2,6 +2,7 @@
 import icons { Icon }
 import ./game
 import ./hint
+import ./pantry
 import ./picture/flavor { flavor_of }
 import ./words
 
@@ -37,6 +38,7 @@ pub view Controls() {
       <Icon name={icons.lightbulb}/>"Hint"
     </button>
   </div>
+  if pantry.has_failed { <p id="unkept" role="alert">"This browser couldn't keep your meal."</p> }
 }
 
 // Each bar keeps its length, while the solid part that's on the plate turns into the wound part.

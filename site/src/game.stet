@@ -1,6 +1,7 @@
 // The dish on the table, and the player's progress through it.
 import storage
 import extra/undo { History }
+import ./pantry
 import ./picture/motion { Motion }
 import ./rules/dish { Dish }
 import ./rules/meal { Meal }
@@ -12,9 +13,9 @@ import ./sound
 live saved = storage.slot("scores", Scores {})
 pub live scores = @saved.value
 
-pub var dish = dishes.first_where(it => @scores.stars(it) == 0) else dishes[0]
-pub var meal = Meal(@dish.puzzle.plate)
-var history = History<Meal>.new()
+pub var dish = pantry.last_dish() else dishes.first_where(it => @scores.stars(it) == 0) else dishes[0]
+pub var meal = pantry.meal_of(@dish)
+var history = history_of(@meal)
 
 // The latest twirl, while it plays out.
 pub var motion: Motion? = none
@@ -89,11 +90,24 @@ pub fn start_over() {
 
 pub fn serve(take ordered: Dish) {
   @dish = ordered
-  start_over()
+  @meal = pantry.meal_of(@dish)
+  @history = history_of(@meal)
+  settle()
 }
 
-// Drops whatever was about the plate as it used to be.
+fn history_of(restored: Meal) -> History<Meal> {
+  var steps = History<Meal>.new(), earlier = Meal(restored.served)
+  for fork in restored.forks {
+    steps.record(earlier)
+    _ = earlier.twirl(fork)
+  }
+
+  steps
+}
+
+// Keeps the meal as it now is, and drops whatever was about the plate as it used to be.
 fn settle() {
+  pantry.keep(@dish, @meal)
   @missed = none
   @motion = none
   play_out.stop()

@@ -12,8 +12,8 @@ pub view MenuDialog(on.close) {
   live earned = dishes.sum(dish => game.scores.stars(dish))
 
   fn order(dish: Dish) {
-    // Choosing the dish that's being eaten shouldn't throw its twirls away.
-    if dish != game.dish or game.outcome != :scattered { game.serve(dish) }
+    // Choosing the dish that's being eaten leaves it as it is, whatever another tab has kept since.
+    if dish != game.dish or game.outcome is :mouthful(_) { game.serve(dish) }
     on.close()
   }
 

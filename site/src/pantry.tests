@@ -1,0 +1,133 @@
+import test_tabs { BrowserTab, css, wait }
+import ./diner { choose, click_square, plate_label, sit_down, text_of, twirl }
+
+with test_tabs
+
+// The dish, its count and its meatballs.
+fn seen(tab: BrowserTab) -> Text {
+  label = plate_label(tab)
+  "{text_of(tab, ".dish h2, #twirls")} | {label["The plate. Meatballs: ".size..].cut('.').0}"
+}
+
+const fresh_knot = "Nonna's Knot | 0 | F3, A7, B2, D5, D1, D8"
+const knot_after_two = "Nonna's Knot | 2 | F2, A7, B2, C2, F2, D8"
+const knot_after_three = "Nonna's Knot | 3 | C2, A7, B3, B3, C2, B7"
+
+fn three_into_the_knot() -> BrowserTab {
+  tab = sit_down()
+  choose(tab, "Nonna's Knot")
+  twirl(tab, "F3 C1 B3")
+  tab
+}
+
+test "a meal survives a reload, with its Undo, until it's finished" {
+  tab = three_into_the_knot()
+  tab.reload()
+  expect seen(tab) == knot_after_three
+  tab.click("Undo")
+  expect seen(tab) == knot_after_two
+  twirl(tab, "B3 F7 B4")
+  expect text_of(tab, "#twirls") == "5" and tab.count(css(".verdict .earned")) == 3
+  tab.reload()
+  expect seen(tab) == "One Twirl | 0 | C4, G4, F5"
+  choose(tab, "Nonna's Knot")
+  expect seen(tab) == fresh_knot and tab.is_disabled("Undo")
+  tab.reload()
+  expect seen(tab) == fresh_knot
+}
+
+test "a meal is restored whichever way the player comes back to it" {
+  tab = sit_down()
+  choose(tab, "Hold the Olives")
+  twirl(tab, "B5")
+  choose(tab, "One Twirl")
+  twirl(tab, "E5")
+  match each("menu", "next", "reload") {
+    "menu" => choose(tab, "Hold the Olives")
+    "next" => tab.click("Next dish")
+    else => tab.reload()
+  }
+
+  expect seen(tab) == "Hold the Olives | 1 | D4, C6"
+  tab.click("Undo")
+  expect seen(tab) == "Hold the Olives | 0 | G4, F6" and tab.is_disabled("Undo")
+}
+
+test "a new tab has the meal that was left, even in the middle of a twirl" {
+  tab = sit_down(is_animated: true)
+  choose(tab, "Hold the Olives")
+  click_square(tab, "B5")
+  wait(300ms)
+  tab.close()
+  expect seen(sit_down()) == "Hold the Olives | 1 | D4, C6"
+}
+
+test "a spoiled meal is kept, with its warning" {
+  tab = sit_down()
+  choose(tab, "Amatriciana")
+  twirl(tab, "B6")
+  if each(true, false) { tab.reload() } else { choose(tab, "Amatriciana") }
+  expect text_of(tab, "#remark") == "An olive has joined a meatball at B6. Undo that twirl."
+  tab.click("Undo")
+  expect seen(tab) == "Amatriciana | 0 | F9, B6, I6, F6"
+}
+
+test "a damaged or impossible meal is dropped, and the scores and other meals aren't" {
+  set_time_limit(2m)
+  tab = sit_down()
+  twirl(tab, "E5")
+  tab.click("Next dish")
+  twirl(tab, "B5")
+  choose(tab, "Nonna's Knot")
+  twirl(tab, "F3")
+  tab.store(:local, "meal/Nonna's Knot", each("spilled sauce", `{"forks":[{"column":0,"row":2}]}`))
+  tab.reload()
+  expect seen(tab) == fresh_knot
+  choose(tab, "Hold the Olives")
+  expect seen(tab) == "Hold the Olives | 1 | D4, C6"
+  tab.click("Menu")
+  expect text_of(tab, "#earned") == "3 of 48 stars"
+  expect tab.count(css(".choice:first-child .earned")) == 3
+}
+
+test "old scores choose the dish when no dish on the menu was last on the table" {
+  tab = sit_down()
+  tab.store(:local, "scores", `{"best":{"One Twirl":1,"Hold the Olives":3}}`)
+  if each(false, true) { tab.store(:local, "table", "Lasagne") }
+  tab.reload()
+  tab.click("Menu")
+  expect text_of(tab, ".dish h2, #earned") == "Two at Once | 5 of 48 stars"
+}
+
+test "of two tabs' changes to a meal the latest is kept, and neither changes the other's plate" {
+  first = three_into_the_knot()
+  second = sit_down()
+  twirl(second, "F7")
+  expect seen(first) == knot_after_three
+  first.click("Undo")
+  choose(second, "Nonna's Knot")
+  expect text_of(second, "#twirls") == "4"
+  second.reload()
+  expect seen(second) == knot_after_two
+}
+
+test "each of two tabs reloads its own dish" {
+  first = three_into_the_knot()
+  second = sit_down()
+  choose(second, "Hold the Olives")
+  twirl(second, "B5")
+  for tab in [first, second] { tab.reload() }
+  expect seen(first) == knot_after_three and seen(second) == "Hold the Olives | 1 | D4, C6"
+}
+
+test "the player is told while the meal can't be kept" {
+  tab = sit_down()
+  tab.set_storage_full(true)
+  twirl(tab, "D4")
+  expect text_of(tab, "#twirls, #unkept") == "1 | This browser couldn't keep your meal."
+  tab.set_storage_full(false)
+  twirl(tab, "A6")
+  expect tab.count(css("#unkept")) == 0
+  tab.reload()
+  expect text_of(tab, "#twirls") == "2"
+}
