@@ -8,9 +8,13 @@ import ./game
 import ./help_dialog { HelpDialog }
 import ./hint
 import ./menu_dialog { MenuDialog }
+import ./rules/scores { Scores }
 import ./sound
 import ./stage { Stage }
 import ./verdict { Verdict }
+
+// Only a twirl records a score, so a reload, Start over or Undo never does.
+claim never uses Scores.record except [game.twirl]
 
 type Overlay = menu | help
 

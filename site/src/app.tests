@@ -31,7 +31,7 @@ test "Undo takes back one twirl, and Start over takes back them all" {
   expect text_of(tab, "#twirls, #par, .sum") == "2 | 1 | 19 + 6 = 25 | 18 + 4 = 22"
   tab.click("Start over")
   expect text_of(tab, "#twirls, .sum") == "0 | 25 + 0 = 25 | 22 + 0 = 22"
-  expect tab.is_disabled("Undo")
+  expect tab.is_disabled("Start over") and tab.is_enabled("Undo")
 }
 
 test "a bare square costs nothing, and says so" {

@@ -31,7 +31,7 @@ pub view Controls() {
     >
       <Icon name={icons.undo_2}/>"Undo"
     </button>
-    <button disabled={not game.can_undo} on.click={game.start_over()}>
+    <button disabled={not game.has_begun} on.click={game.start_over()}>
       <Icon name={icons.rotate_ccw}/>"Start over"
     </button>
     <button disabled={not game.can_twirl} on.click={hint.ask()}>

@@ -26,6 +26,7 @@ pub var missed: Square? = none
 pub live outcome = @meal.outcome()
 pub live next_dish = dishes.get((dishes.find(@dish) else dishes.size) + 1)
 pub live is_winding = @motion?.is_winding() else false
+pub live has_begun = @meal.twirls > 0
 pub live can_undo = @history.can_undo()
 pub live can_twirl = @outcome == :scattered and not @is_winding
 pub live is_at_rest = @motion is none and not pause.running
@@ -39,6 +40,8 @@ pub fn twirl(fork: Square) {
     return
   }
 
+  // A first twirl ends the chance to take back Start over.
+  if before.twirls == 0 { @history.clear() }
   @history.record(before)
   settle()
   if @outcome is :mouthful(_) and dishes.has(@dish) { save_score(@dish.name, @meal.twirls) }
@@ -83,8 +86,9 @@ pub fn take_back() {
 }
 
 pub fn start_over() {
+  if not @has_begun { return }
+  @history.record(@meal)
   @meal = Meal(@dish.puzzle.plate)
-  @history.clear()
   settle()
 }
 

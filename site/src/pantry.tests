@@ -131,3 +131,47 @@ test "the player is told while the meal can't be kept" {
   tab.reload()
   expect text_of(tab, "#twirls") == "2"
 }
+
+test "Undo takes back Start over, however often that was pressed" {
+  tab = three_into_the_knot()
+  for _ in 0..2 { tab.press("r") }
+  expect seen(tab) == fresh_knot
+  tab.click("Undo")
+  expect seen(tab) == knot_after_three
+  if each(false, true) { tab.reload() }
+  tab.click("Undo")
+  expect seen(tab) == knot_after_two
+}
+
+test "Start over is for good after a twirl, another dish or a reload, but not a bare square" {
+  set_time_limit(2m)
+  tab = sit_down()
+  twirl(tab, "D4 A6")
+  tab.click("Start over")
+  twirl(tab, "I5")
+  expect tab.is_enabled("Undo")
+  match each("twirl", "dish", "reload") {
+    "twirl" => {
+      twirl(tab, "A7")
+      tab.click("Undo")
+    }
+    "dish" => for name in ["Tricolore", "One Twirl"] { choose(tab, name) }
+    else => tab.reload()
+  }
+
+  expect seen(tab) == "One Twirl | 0 | C4, G4, F5" and tab.is_disabled("Undo")
+}
+
+test "a reload, Start over and Undo leave the scores alone, even with a better finish kept" {
+  tab = sit_down()
+  twirl(tab, "D4 D4")
+  tab.click("Play again")
+  tab.click("Undo")
+  expect text_of(tab, ".verdict p") == "You took 2 twirls. It can be done in 1."
+  tab.click("Undo")
+  tab.click("Start over")
+  tab.store(:local, "meal/One Twirl", `{"forks":[{"column":4,"row":4}]}`)
+  tab.reload()
+  choose(tab, "One Twirl")
+  expect tab.stored(:local, "scores") == `{"best":{"One Twirl":2}}`
+}
