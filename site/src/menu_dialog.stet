@@ -2,6 +2,7 @@
 import browser
 import widgets/dialog { Dialog }
 import ./game
+import ./pantry
 import ./picture/scene { draw_thumbnail }
 import ./rules/dish { Dish }
 import ./rules/menu { dishes }
@@ -24,6 +25,9 @@ pub view MenuDialog(on.close) {
       <button on.click={on.close()}>"Close"</button>
     </header>
     <div class="special">
+      if pantry.special is some(latest) {
+        <Choice key={latest.puzzle} dish={latest} on.choose={order(latest)}/>
+      }
       <p>"Fancy something off the menu?"</p>
       <SpecialButton on.ready={order(value)}/>
     </div>
@@ -34,7 +38,7 @@ pub view MenuDialog(on.close) {
 }
 
 view Choice(dish: Dish, on.choose) {
-  <button class="plain choice" aria-current={dish.name == game.dish.name} on.click={on.choose()}>
+  <button class="plain choice" aria-current={dish == game.dish} on.click={on.choose()}>
     <canvas
       width="280"
       height="280"
@@ -44,6 +48,9 @@ view Choice(dish: Dish, on.choose) {
       }
     ></canvas>
     <strong>{dish.name}</strong>
-    <small>"Par {dish.puzzle.par()} " <Stars count={game.scores.stars(dish)}/></small>
+    <small>
+      "Par {dish.puzzle.par()} "
+      if dishes.has(dish) { <Stars count={game.scores.stars(dish)}/> }
+    </small>
   </button>
 }

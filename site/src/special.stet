@@ -1,6 +1,7 @@
 // The chef's special, which is a new puzzle every time.
 import icons { Icon }
 import random
+import ./pantry
 import ./rules/chef { invent, special_order }
 import ./rules/dish { Dish }
 
@@ -9,7 +10,7 @@ fn cook_special() -> Dish {
   loop {
     await sleep(10ms)
     puzzle = invent(edit rng, special_order) else continue
-    return Dish { name: "Chef's Special", note: "Tangled to order, just for you.", puzzle }
+    return Dish.special(puzzle)
   }
 }
 
@@ -21,6 +22,7 @@ pub view SpecialButton(on.ready: Dish, ...button) {
     run while @is_cooking
 
     dish = await cook_special()
+    pantry.keep_special(dish)
     await on.ready(dish)
     @is_cooking = false
   }

@@ -70,7 +70,7 @@ pub fn invent(edit rng: Rng, order: Order) -> Puzzle? {
 }
 
 // Whether these twirls take the plate from scattered to a mouthful.
-fn finishes(plate: Plate, forks: [Square]) -> Bool {
+pub fn finishes(plate: Plate, forks: [Square]) -> Bool {
   claim result == (outcome_of(plate) == :scattered and is_finished(played(plate, forks)))
 
   var reached = copy plate

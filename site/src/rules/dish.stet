@@ -12,6 +12,10 @@ pub fn Dish.new(name: Str, note: Str, recipe: Recipe, forks: Str) -> Dish {
   Dish { name, note, puzzle: Puzzle { plate, solution } }
 }
 
+pub fn Dish.special(take puzzle: Puzzle) -> Dish {
+  Dish { name: "Chef's Special", note: "Tangled to order, just for you.", puzzle }
+}
+
 pub fn Dish.stars(self, twirls: Int) -> Int {
   // The count may come from the browser's storage, so it can be any number.
   claim never panics
