@@ -1,6 +1,6 @@
 // A player reads the over-and-under order from the picture, so these read it from the pixels.
 import test_tabs { BrowserTab, css, wait }
-import ./diner { choose, click_square, colors_at, egg, sit_down, text_of, tomato, twirl }
+import ./diner { choose, click_square, colors_at, egg, pixel_of, sit_down, text_of, tomato, twirl }
 import ./picture/flavor { flavor_of }
 import ./picture/layout { along, distance_to }
 import ./picture/point { Point, center_of }
@@ -124,5 +124,28 @@ test "the picture stays sharp as the window moves from screen to screen" {
     wait(200ms)
     expect tab.attribute(css("#plate"), "width") == pixels
     expect_upper_strands(tab, crossings_of(dishes[0].puzzle.plate))
+  }
+}
+
+test "on a phone, each label is dark, and as tall as the capitals of 11-pixel type" {
+  set_time_limit(2m)
+  tab = sit_down()
+  tab.resize(390, 800, pixel_ratio: 3.0)
+  wait(200ms)
+  for (names, right, down) in [
+    ("A3 B2 C1 D1 E1 F1 G1 H2 I3", 0.0, -21.0),
+    ("C1 B2 A3 A4 A5 A6 A7 B8 C9", -21.0, 0.0),
+  ] {
+    for name in names.words() {
+      (x, y) = pixel_of(tab, name)
+      inked_rows = List
+        .filled_by(12, row => F64(row - 6))
+        .count(row => [0.0, -2.0, 2.0, -3.0, 3.0].any(column => {
+          color = tab.color_at(css("#plate"), x + right + column, y + down + row)
+          color.r < 64 and color.g < 64
+        }))
+
+      expect (name, inked_rows >= 8) == (name, true)
+    }
   }
 }

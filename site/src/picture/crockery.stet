@@ -52,11 +52,12 @@ fn draw_label(pen: Pen, text: Str, center: Point) {
   pen.translate(center.x, center.y)
 
   // Browsers won't set type in a fraction of a pixel, so this scales down a font of ordinary size.
+  // That comes to 12 pixels in a window 390 wide.
   pen.scale(0.01, 0.01)
-  pen.font = "bold 24px system-ui, sans-serif"
+  pen.font = "bold 40px system-ui, sans-serif"
   pen.text_align = :center
   pen.text_baseline = :middle
-  pen.fill_style = "#7386b0"
+  pen.fill_style = "#1b3269"
   pen.fill_text(text, 0, 0)
   pen.restore()
 }
