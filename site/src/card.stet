@@ -38,7 +38,9 @@ pub view Controls() {
       <Icon name={icons.lightbulb}/>"Hint"
     </button>
   </div>
-  if pantry.has_failed { <p id="unkept" role="alert">"This browser couldn't keep your meal."</p> }
+  if pantry.has_failed {
+    <p id="unkept" role="alert">"This browser couldn't keep your meal."</p>
+  }
 }
 
 // Each bar keeps its length, while the solid part that's on the plate turns into the wound part.

@@ -13,7 +13,9 @@ import ./sound
 live saved = storage.slot("scores", Scores {})
 pub live scores = @saved.value
 
-pub var dish = pantry.last_dish() else dishes.first_where(it => @scores.stars(it) == 0) else dishes[0]
+pub var dish =
+  pantry.last_dish() else dishes.first_where(it => @scores.stars(it) == 0) else dishes[0]
+
 pub var meal = pantry.meal_of(@dish)
 var history = history_of(@meal)
 

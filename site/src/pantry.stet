@@ -39,7 +39,9 @@ pub fn last_dish() -> Dish? {
 }
 
 // Specials share a key, which belongs to the one that a reload would find.
-fn is_kept(dish: Dish) -> Bool { dishes.has(dish) or (dish == @special and not @board.has_failed) }
+fn is_kept(dish: Dish) -> Bool {
+  dishes.has(dish) or (dish == @special and not @board.has_failed)
+}
 
 fn kept_text(dish: Dish) -> Text {
   if is_kept(dish) and Storage.get(:local, key_of(dish)) is some(text) { text } else { "" }
