@@ -20,6 +20,7 @@ pub view HelpDialog(on.close) {
       <li>
         "Toppings ride toward the fork on the uppermost strand beneath them. Where that dives under another noodle, they drop onto the other one."
       </li>
+      <li>"At a crossing, the strand that toppings ride on makes a hoop round them."</li>
       <li>"Toppings that share a square never part, so keep the olives away."</li>
     </ul>
     <p>

@@ -1,9 +1,10 @@
 // A player reads the over-and-under order from the picture, so these read it from the pixels.
+import math { tau }
 import test_tabs { BrowserTab, css, wait }
 import ./diner { choose, click_square, colors_at, egg, pixel_of, sit_down, text_of, tomato, twirl }
 import ./picture/flavor { flavor_of }
 import ./picture/layout { along, distance_to }
-import ./picture/point { Point, center_of }
+import ./picture/point { Point, center_of, polar }
 import ./rules/kitchen { at }
 import ./rules/meal { after_pulls, twirled }
 import ./rules/menu { dishes }
@@ -148,4 +149,48 @@ test "on a phone, each label is dark, and as tall as the capitals of 11-pixel ty
       expect (name, inked_rows >= 8) == (name, true)
     }
   }
+}
+
+// The colors at four points round a crossing, between its strands.
+fn hoop_colors(tab: BrowserTab, served: Plate, square: Square) -> List<Text> {
+  path = served.noodles[served.top_noodle(square) else panic("there's no crossing")]
+  center = along(path, distance_to(path, square))
+  colors_at(tab, List.filled_by(4, it => center + polar(0.42, tau * (F64(it) + 0.5) / 4.0)))
+}
+
+test "the meatball in F2 has a hoop of the Tomato noodle, for as long as the Egg crosses there" {
+  tab = sit_down()
+  tab.resize(each(1280, 390), 800)
+  choose(tab, "Nonna's Knot")
+  for (fork, count) in [("F3", 4), ("C1", 0)] {
+    twirl(tab, fork)
+    tab.hover(css("h1"))
+    expect hoop_colors(tab, dishes[15].puzzle.plate, at("F2")).count(it => it == tomato) == count
+  }
+}
+
+test "every crossing that toppings hide has a hoop of its upper strand, on a phone too" {
+  set_time_limit(5m)
+  tab = sit_down()
+  tab.resize(each(1280, 390), 800)
+  var plates = 0
+  for dish in dishes {
+    choose(tab, dish.name)
+    var plate = dish.puzzle.plate
+    for fork in dish.puzzle.solution {
+      tab.hover(css("h1"))
+      hidden = crossings_of(plate).filter(it => not it.is_in_view(plate))
+      for crossing in hidden {
+        name = "{dish.name} {crossing.square.name()}"
+        expect (name, hoop_colors(tab, dish.puzzle.plate, crossing.square))
+          == (name, List.filled(4, "{flavor_of(crossing.upper).color}"))
+      }
+
+      if not hidden.is_empty() { plates += 1 }
+      twirl(tab, fork.name())
+      plate = twirled(plate, fork)
+    }
+  }
+
+  expect plates == 24
 }

@@ -2,7 +2,7 @@
 import math { tau }
 import ../rules/noodle { Noodle }
 import ../rules/plate { Plate }
-import ../rules/square { Square }
+import ../rules/square { Square, all_squares }
 import ./point { Point, center_of, mix, polar }
 
 // How far a noodle's tip reaches past the center of its last square.
@@ -81,6 +81,16 @@ pub fn Layout.ride(self, topping: Int) -> List<Point> {
   if from == to { return [] }
   path = @served.noodles[@before.top_noodle(from) else panic("only a noodle moves a topping")]
   curve(path, Span { from: distance_to(path, from), to: distance_to(path, to) })
+}
+
+// Each crossing that toppings hide, with the noodle that they ride on there. Partway through a
+// pull, it leaves out those that the pull is changing.
+pub fn Layout.hidden_crossings(self) -> List<(Square, Int)> {
+  all_squares.filter_map(square => {
+    carrier = try @before.hidden_carrier(square)
+    if @progress > 0.0 and @after.hidden_carrier(square) != carrier { return none }
+    some((square, carrier))
+  })
 }
 
 // Toppings that share a square huddle round its middle, so that they can still be counted.

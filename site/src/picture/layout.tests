@@ -23,3 +23,10 @@ test "toppings in one square don't hide each other" {
   gap = layout.topping_center(0) - layout.topping_center(1)
   expect gap.x.hypot(gap.y) > 0.4
 }
+
+test "a hoop stays through a pull that leaves its square alone, and goes as its rider sets off" {
+  served = cook(["A5 RrRRRRRR", "C3 DDDD"], "C5")
+  (fork, progress, has_hoop) = each(("E5", 0.5, true), ("C7", 0.0, true), ("C7", 0.5, false))
+  layout = Layout { served, before: served, after: served.pulled(at(fork)), progress }
+  expect layout.hidden_crossings() == if has_hoop { [(at("C5"), 1)] } else { [] }
+}

@@ -13,7 +13,7 @@ import ./motion { Motion, raised, resting }
 import ./mouthful { draw_glory, draw_speared_meatballs }
 import ./paint { Pen }
 import ./point { picture_size }
-import ./strands { draw_noodles, draw_sauce }
+import ./strands { draw_hoops, draw_noodles, draw_sauce }
 import ./toppings { draw_toppings }
 
 pub data Scene {
@@ -54,6 +54,7 @@ pub fn draw_scene(pen: Pen, scene: Scene) {
     draw_speared_meatballs(pen, pose, scene.plate, lift)
   } else {
     draw_toppings(pen, layout, :meatball)
+    draw_hoops(pen, layout)
     if scene.aim is some(fork) { draw_landings(pen, scene.served, scene.plate, fork) }
     draw_fork(pen, pose, layout.before)
   }

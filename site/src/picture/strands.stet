@@ -3,12 +3,13 @@ import browser
 import math { pi }
 import ../rules/noodle { Noodle }
 import ./flavor { Flavor, flavor_of }
-import ./layout { Layout, Span, along, curve }
-import ./paint { Pen, disc, line, shadow_color }
+import ./layout { Layout, Span, along, curve, distance_to }
+import ./paint { Pen, disc, line, ring, shadow_color }
 import ./point { Point, polar }
 
 const noodle_width = 0.3
 const edge_width = 0.39
+const hoop_radius = 0.42
 
 pub fn draw_sauce(pen: Pen, layout: Layout) {
   for path in layout.served.noodles {
@@ -72,6 +73,29 @@ fn draw_tip(pen: Pen, tip: Point, ahead: Point, flavor: Flavor) {
   pen.fill_style = flavor.edge
   pen.fill()
   disc(pen, tip, noodle_width / 2.0, flavor.color)
+}
+
+// Where toppings hide a crossing, the strand that they ride on makes a hoop round them. It's drawn
+// over them and keeps to its own square, so that no heap can hide it.
+pub fn draw_hoops(pen: Pen, layout: Layout) {
+  pen.line_cap = :butt
+  for (square, carrier) in layout.hidden_crossings() {
+    path = layout.served.noodles[carrier]
+    span = layout.span(carrier) else panic("a carrier is on the plate")
+    draw_hoop(pen, path, span, distance_to(path, square), flavor_of(carrier))
+  }
+
+  pen.line_cap = :round
+}
+
+fn draw_hoop(pen: Pen, path: Noodle, span: Span, center: F64, flavor: Flavor) {
+  ring(pen, along(path, center), hoop_radius, 0.18, flavor.edge)
+  ring(pen, along(path, center), hoop_radius, 0.125, flavor.color)
+
+  // Its own strand runs into it, through the outline that cuts the other one off.
+  for side in [-1.0, 1.0] {
+    line(pen, stretch(path, span, center + 0.47 * side, 0.06), noodle_width, flavor.color)
+  }
 }
 
 // The curve within `reach` of `center`, as far as the noodle still covers it.

@@ -71,6 +71,17 @@ pub fn Plate.top_noodle(self, square: Square) -> Int? {
   top
 }
 
+// If toppings hide a crossing in this square, which noodle they ride on.
+pub fn Plate.hidden_carrier(self, square: Square) -> Int? {
+  claim (result is not none)
+    == ((any topping in @toppings { topping.square == square })
+      and @noodles.count(noodle => noodle.touches(square)) >= 2)
+  claim if result is some(top) { @is_uppermost(top, square) }
+
+  if not @toppings.any(topping => topping.square == square) { return none }
+  if @noodles.count(noodle => noodle.touches(square)) > 1 { @top_noodle(square) } else { none }
+}
+
 // Where one pull takes whatever is riding in this square.
 fn Plate.carry(self, square: Square, fork: Square) -> Square {
   top = @top_noodle(square) else return square
