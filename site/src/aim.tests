@@ -1,10 +1,13 @@
 import math { tau }
-import test_tabs { css, wait }
+import test_tabs { BrowserTab, css, wait }
 import ./diner {
-  a_moment, choose, click_square, color_beside, colors_at, egg, pixel_of, plate_label, point, shows,
-  sit_down, text_of, twirl,
+  a_moment, choose, click_square, color_beside, colors_at, egg, meatball, olive, pixel_of,
+  plate_label, point, shows, sit_down, text_of, twirl,
 }
+import ./picture/layout { Layout }
 import ./picture/point as geometry { center_of, polar }
+import ./rules/menu { dishes }
+import ./rules/plate { Plate }
 import ./rules/square { all_squares }
 
 with test_tabs
@@ -215,4 +218,30 @@ test "opening a dialog cancels any press, even if the dialog closes before it's 
       tab.press("escape")
     }
   }
+}
+
+// The squares of the toppings that are drawn pale, on a plate that's as it was served.
+fn pale_toppings(tab: BrowserTab, served: Plate) -> Text {
+  var names = List<Text>()
+  for index, topping in served.toppings {
+    // This is along an olive's length, and just outside any landing's dot.
+    spot = Layout.at_rest(served, served).topping_center(index) + polar(0.268, 2.2 * F64(index))
+    pale = if topping.kind == :meatball { "#f3ddcd" } else { "#e6f0c2" }
+    if colors_at(tab, [spot])[0] == pale { names.push(topping.square.name()) }
+  }
+
+  names.join(" ")
+}
+
+test "pointing turns the toppings that would leave pale, and not those that would stay" {
+  tab = sit_down()
+  choose(tab, "Amatriciana")
+  served = dishes[9].puzzle.plate
+  point(tab, "E6")
+  expect pale_toppings(tab, served) == "B6 I6 F6 A6 G2 C9"
+  expect shows(tab, "F9", meatball) and shows(tab, "H4", olive)
+  point(tab, "B6")
+  expect pale_toppings(tab, served) == "I6 F6 A6"
+  tab.hover(css("h1"))
+  expect pale_toppings(tab, served) == ""
 }

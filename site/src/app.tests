@@ -21,6 +21,7 @@ test "a twirl moves the riders, shortens the noodle and is counted" {
   expect text_of(tab, ".sum") == "19 + 6 = 25 | 22 + 0 = 22"
   expect text_of(tab, "#twirls") == "1"
   expect text_of(tab, "#remark") == "The meatballs are in 2 squares. Gather them into one."
+  tab.hover(css("h1"))
   expect shows(tab, "C7", olive) and not shows(tab, "F8", egg)
 }
 
@@ -56,6 +57,7 @@ test "a double click is one twirl, and its riders take time to arrive" {
   for _ in 0..2 { click_square(tab, "D4") }
   expect shows(tab, "F7", olive)
   wait(2s)
+  tab.hover(css("h1"))
   expect shows(tab, "C7", olive) and not shows(tab, "F7", olive)
   expect text_of(tab, "#twirls") == "1"
 }

@@ -76,7 +76,7 @@ pub fn draw_landings(pen: Pen, served: Plate, plate: Plate, fork: Square) {
   }
 }
 
-table color_of(kind: Kind) -> Str {
+pub table color_of(kind: Kind) -> Str {
   :meatball => "#6b3016"
   :olive    => "#56780c"
 }

@@ -47,13 +47,13 @@ pub fn draw_scene(pen: Pen, scene: Scene) {
   }
 
   if scene.motion is none and outcome is :spoiled(square) { draw_warning(pen, square) }
-  draw_toppings(pen, layout, :olive)
+  draw_toppings(pen, layout, :olive, aim: scene.aim)
   if lift > 0.0 {
     draw_glory(pen, pose.tines, lift)
     draw_fork(pen, pose, layout.before)
     draw_speared_meatballs(pen, pose, scene.plate, lift)
   } else {
-    draw_toppings(pen, layout, :meatball)
+    draw_toppings(pen, layout, :meatball, aim: scene.aim)
     draw_hoops(pen, layout)
     if scene.aim is some(fork) { draw_landings(pen, scene.served, scene.plate, fork) }
     draw_fork(pen, pose, layout.before)

@@ -1,17 +1,36 @@
 // Meatballs and olives.
+import browser
+import ../rules/meal { twirled }
 import ../rules/plate { Kind }
+import ../rules/square { Square }
 import ./layout { Layout }
-import ./paint { Pen, disc, oval, shadow_color }
+import ./marks { color_of }
+import ./paint { Pen, disc, oval, shadow_color, stroke }
 import ./point { Point, polar }
 
-pub fn draw_toppings(pen: Pen, layout: Layout, kind: Kind) {
+// Those that a twirl at `aim` would carry off are only outlined.
+pub fn draw_toppings(pen: Pen, layout: Layout, kind: Kind, aim: Square? = none) {
+  foreseen = aim.map(fork => twirled(layout.before, fork))
   for index, topping in layout.before.toppings {
     if topping.kind != kind { continue }
+    center = layout.topping_center(index)
+    is_leaving = foreseen is some(plate) and plate.toppings[index].square != topping.square
     match kind {
-      :meatball => draw_meatball(pen, layout.topping_center(index), index)
-      :olive => draw_olive(pen, layout.topping_center(index), index)
+      :meatball if is_leaving => draw_ghost(pen, center, 0.33, 0.33, 0.0, kind)
+      :olive if is_leaving => draw_ghost(pen, center, 0.33, 0.24, olive_tilt(index), kind)
+      :meatball => draw_meatball(pen, center, index)
+      :olive => draw_olive(pen, center, index)
     }
   }
+}
+
+fn draw_ghost(pen: Pen, center: Point, long: F64, short: F64, tilt: F64, kind: Kind) {
+  oval(pen, center, long, short, tilt, if kind == :meatball { "#f3ddcd" } else { "#e6f0c2" })
+  pen.save()
+  pen.line_cap = :butt
+  pen.set_line_dash([0.13, 0.08])
+  stroke(pen, 0.07, color_of(kind))
+  pen.restore()
 }
 
 // `variety` turns the lumps and the sauce, so that no two look alike.
@@ -42,8 +61,10 @@ pub fn draw_meatball(pen: Pen, center: Point, variety: Int) {
   }
 }
 
+fn olive_tilt(variety: Int) -> F64 { 2.2 * F64(variety) }
+
 pub fn draw_olive(pen: Pen, center: Point, variety: Int) {
-  tilt = 2.2 * F64(variety)
+  tilt = olive_tilt(variety)
   oval(pen, center + Point { x: 0.04, y: 0.09 }, 0.35, 0.27, tilt, shadow_color)
   oval(pen, center, 0.35, 0.27, tilt, "#39470f")
   oval(pen, center, 0.315, 0.235, tilt, "#788f22")
