@@ -245,3 +245,25 @@ test "pointing turns the toppings that would leave pale, and not those that woul
   tab.hover(css("h1"))
   expect pale_toppings(tab, served) == ""
 }
+
+fn marked_clashes(tab: BrowserTab) -> Text {
+  colors = colors_at(tab, all_squares.map(square => center_of(square) + polar(0.76, tau / 4.0)))
+  var names = List<Text>()
+  for index, square in all_squares {
+    if colors[index] == "#d6220c" { names.push(square.name()) }
+  }
+
+  names.join(" ")
+}
+
+test "pointing marks each square where an olive would end with a meatball, and no other" {
+  set_time_limit(2m)
+  tab = sit_down()
+  for (dish, fork, expected) in [
+    ("Amatriciana", "E6", ""), ("Amatriciana", "B6", "B6"), ("Arrabbiata", "C1", "C1 F5"),
+  ] {
+    choose(tab, dish)
+    point(tab, fork)
+    expect marked_clashes(tab) == expected
+  }
+}

@@ -26,6 +26,9 @@ pub view HelpDialog(on.close) {
     <p>
       "Point at a square to see what a twirl would do, and click to make it. With a finger, slide to aim and lift to twirl. With keys, aim with the arrows and twirl with Enter or Space."
     </p>
+    <p>
+      "While you aim, toppings that would leave turn pale, and a dot shows where each would stop. A red ring with a cross marks where an olive would join a meatball."
+    </p>
     <shortcuts.Sheet commands={commands}/>
   </Dialog>
 }

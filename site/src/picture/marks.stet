@@ -1,6 +1,6 @@
 // What's drawn over the plate to help the player plan.
 import browser
-import ../rules/meal { after_pulls, pulls_per_twirl, twirled }
+import ../rules/meal { after_pulls, clashes, pulls_per_twirl, twirled }
 import ../rules/plate { Kind, Plate }
 import ../rules/square { Square }
 import ./layout { Layout, Span, curve, distance_to }
@@ -92,4 +92,18 @@ fn route_of(served: Plate, plate: Plate, fork: Square, topping: Int) -> List<Poi
 pub fn draw_warning(pen: Pen, square: Square) {
   disc(pen, center_of(square), 0.85, "rgb(255 70 40 / 0.25)")
   ring(pen, center_of(square), 0.85, 0.08, warning_color)
+}
+
+// Rings each square where a twirl would spoil the meal, and puts a cross on the ring.
+pub fn draw_clashes(pen: Pen, plate: Plate, fork: Square) {
+  for square in clashes(plate, fork) {
+    ring(pen, center_of(square), 0.76, 0.19, "white")
+    ring(pen, center_of(square), 0.76, 0.11, warning_color)
+    badge = center_of(square) + Point { x: 0.62, y: -0.62 }
+    disc(pen, badge, 0.28, "white")
+    disc(pen, badge, 0.24, warning_color)
+    for arm in [Point { x: 0.1, y: 0.1 }, Point { x: 0.1, y: -0.1 }] {
+      line(pen, [badge - arm, badge + arm], 0.07, "white")
+    }
+  }
 }

@@ -7,7 +7,8 @@ import ./crockery { draw_crockery }
 import ./fork { draw_fork }
 import ./layout { Layout }
 import ./marks {
-  draw_aim, draw_aim_outline, draw_hint, draw_landings, draw_lost_ends, draw_routes, draw_warning,
+  draw_aim, draw_aim_outline, draw_clashes, draw_hint, draw_landings, draw_lost_ends, draw_routes,
+  draw_warning,
 }
 import ./motion { Motion, raised, resting }
 import ./mouthful { draw_glory, draw_speared_meatballs }
@@ -59,7 +60,10 @@ pub fn draw_scene(pen: Pen, scene: Scene) {
     draw_fork(pen, pose, layout.before)
   }
 
-  if scene.aim is some(fork) { draw_aim_outline(pen, fork) }
+  if scene.aim is some(fork) {
+    draw_clashes(pen, scene.plate, fork)
+    draw_aim_outline(pen, fork)
+  }
 }
 
 pub fn draw_thumbnail(pen: Pen, plate: Plate) {

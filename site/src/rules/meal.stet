@@ -1,7 +1,7 @@
 // One attempt at a plate: its twirls, and how it ends.
 import ./noodle { pulls_add_up }
 import ./plate { Kind, Plate, Topping, keeps_crossings, keeps_lengths }
-import ./square { Square }
+import ./square { Square, all_squares }
 
 pub const pulls_per_twirl = 3
 
@@ -98,6 +98,22 @@ pub fn outcome_of(plate: Plate) -> Outcome {
   } else {
     :scattered
   }
+}
+
+// Every square where a twirl at `fork` would leave an olive with a meatball.
+pub fn clashes(plate: Plate, fork: Square) -> List<Square> {
+  claim every square: Square {
+    result.has(square)
+      == every kind: Kind { twirled(plate, fork).toppings.has(Topping { kind, square }) }
+  }
+
+  // A safe twirl never looks fatal, and a fatal one never looks safe.
+  claim result.is_empty() == (outcome_of(twirled(plate, fork)) is not :spoiled(_))
+
+  after = twirled(plate, fork)
+  all_squares.filter(
+    square => has_olive(after, square) and after.toppings.has(Topping { kind: :meatball, square })
+  )
 }
 
 fn has_olive(plate: Plate, square: Square) -> Bool {
