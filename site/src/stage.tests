@@ -1,10 +1,12 @@
 // A player reads the over-and-under order from the picture, so these read it from the pixels.
 import math { tau }
 import test_tabs { BrowserTab, css, wait }
-import ./diner { choose, click_square, colors_at, egg, pixel_of, sit_down, text_of, tomato, twirl }
+import ./diner {
+  choose, click_square, colors_at, egg, pixel_of, point, sit_down, text_of, tomato, twirl,
+}
 import ./picture/flavor { flavor_of }
 import ./picture/layout { along, distance_to }
-import ./picture/point { Point, center_of, polar }
+import ./picture/point as geometry { Point, center_of, polar }
 import ./rules/kitchen { at }
 import ./rules/meal { after_pulls, twirled }
 import ./rules/menu { dishes }
@@ -133,6 +135,10 @@ test "on a phone, each label is dark, and as tall as the capitals of 11-pixel ty
   tab = sit_down()
   tab.resize(390, 800, pixel_ratio: 3.0)
   wait(200ms)
+
+  // This lights up a noodle whose tip is just below the H.
+  choose(tab, "Sunday Lunch")
+  point(tab, "D3")
   for (names, right, down) in [
     ("A3 B2 C1 D1 E1 F1 G1 H2 I3", 0.0, -21.0),
     ("C1 B2 A3 A4 A5 A6 A7 B8 C9", -21.0, 0.0),

@@ -33,10 +33,15 @@ fn draw_rim(pen: Pen) {
 
 fn draw_grid(pen: Pen) {
   for square in all_squares {
-    center = center_of(square)
-    trace_tile(pen, center)
+    trace_tile(pen, center_of(square))
     pen.fill_style = if (square.column + square.row) % 2 == 0 { "#e4e6e4" } else { "#eeede4" }
     pen.fill()
+  }
+}
+
+pub fn draw_labels(pen: Pen) {
+  for square in all_squares {
+    center = center_of(square)
     if not square.step(:up).is_on_plate() {
       draw_label(pen, column_letter(square.column), center - Point { y: 0.67 })
     }

@@ -3,7 +3,7 @@ import browser
 import ../rules/meal { outcome_of }
 import ../rules/plate { Plate }
 import ../rules/square { Square }
-import ./crockery { draw_crockery }
+import ./crockery { draw_crockery, draw_labels }
 import ./fork { draw_fork }
 import ./layout { Layout }
 import ./marks {
@@ -41,6 +41,7 @@ pub fn draw_scene(pen: Pen, scene: Scene) {
   draw_sauce(pen, layout)
   if scene.aim is some(fork) { draw_aim(pen, layout, fork) }
   if scene.hint is some(square) { draw_hint(pen, square) }
+  draw_labels(pen)
   draw_noodles(pen, layout)
   if scene.aim is some(fork) {
     draw_lost_ends(pen, scene.served, scene.plate, fork)
@@ -70,6 +71,7 @@ pub fn draw_thumbnail(pen: Pen, plate: Plate) {
   layout = Layout.at_rest(plate, plate)
   start_picture(pen)
   draw_crockery(pen)
+  draw_labels(pen)
   draw_noodles(pen, layout)
   draw_toppings(pen, layout, :olive)
   draw_toppings(pen, layout, :meatball)
