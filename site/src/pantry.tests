@@ -1,5 +1,13 @@
+import json
+import random
 import test_tabs { BrowserTab, css, wait }
 import ./diner { choose, click_square, plate_label, sit_down, text_of, twirl }
+import ./rules/meal { outcome_of, twirled }
+import ./rules/menu { dishes }
+import ./rules/plate { Plate }
+import ./rules/scores { Scores }
+import ./rules/square { Square, all_squares }
+import ./words
 
 with test_tabs
 
@@ -174,4 +182,95 @@ test "a reload, Start over and Undo leave the scores alone, even with a better f
   tab.reload()
   choose(tab, "One Twirl")
   expect tab.stored(:local, "scores") == `{"best":{"One Twirl":2}}`
+}
+
+// The rest is README.md's rules for what's kept, in plain lists. A dish is its place on the menu.
+data Seat { dish: Int = 0, forks: List<Square> = [], before_start_over: List<Square> = [] }
+data Kept { forks: List<List<Square>>, best: List<Int?> }
+
+fn plate_after(dish: Int, forks: [Square]) -> Plate {
+  var plate = dishes[dish].puzzle.plate
+  for fork in forks { plate = twirled(plate, fork) }
+  plate
+}
+
+fn is_won(dish: Int, forks: [Square]) -> Bool {
+  outcome_of(plate_after(dish, forks)) is :mouthful(_)
+}
+
+fn Kept.serve(self, dish: Int) -> Seat {
+  Seat { dish, forks: if is_won(dish, @forks[dish]) { [] } else { @forks[dish] } }
+}
+
+test "two tabs that play at random agree with a plain model of what's kept" {
+  set_time_limit(5m)
+  var rng = random.new(each(0..4))
+  tabs = [sit_down(), sit_down()]
+  var seats = List.filled(2, Seat { dish: 1 })
+  for tab in tabs { choose(tab, dishes[1].name) }
+  var kept = Kept { forks: List.filled(16, List<Square>()), best: List.filled(16, none) }
+
+  for _ in 0..50 {
+    which = rng.below(2)
+    tab = tabs[which]
+    var seat = seats[which]
+    was = copy seat
+    match rng.below(10) {
+      0 => {
+        tab.reload()
+        is_over = is_won(seat.dish, kept.forks[seat.dish])
+        seats[which] = kept.serve(if is_over { kept.best.find(none) else 0 } else { seat.dish })
+        expect text_of(tab, ".dish h2") == dishes[seats[which].dish].name
+
+        // A dish that the page picked isn't the tab's own until the player has chosen it.
+        seat = seats[which]
+        if is_over {
+          for name in ["Tricolore", dishes[seat.dish].name] { choose(tab, name) }
+          kept.forks[seat.dish] = seat.forks
+        }
+      }
+      1 | 2 => {
+        dish = rng.below(2)
+        choose(tab, dishes[dish].name)
+        if dish != seat.dish or is_won(dish, seat.forks) { seat = kept.serve(dish) }
+      }
+      3 => {
+        tab.press("r")
+        if not seat.forks.is_empty() {
+          seat = Seat { dish: seat.dish, before_start_over: seat.forks }
+        }
+      }
+      4 | 5 => {
+        tab.press("z")
+        if seat.forks.pop() is none {
+          seat = Seat { dish: seat.dish, forks: seat.before_start_over }
+        }
+      }
+      else => {
+        // The verdict covers a finished plate.
+        if is_won(seat.dish, seat.forks) { continue }
+        plate = plate_after(seat.dish, seat.forks)
+        choices = if rng.chance(0.5) { dishes[seat.dish].puzzle.solution } else { all_squares }
+        fork = rng.choice(choices) else panic("there's always a square")
+        twirl(tab, fork.name())
+        if outcome_of(plate) == :scattered and plate.has_noodle(fork) {
+          seat = Seat { dish: seat.dish, forks: seat.forks + [fork] }
+          if is_won(seat.dish, seat.forks) {
+            kept.best[seat.dish] = min(seat.forks.size, kept.best[seat.dish] else seat.forks.size)
+          }
+        }
+      }
+    }
+
+    if seat != was { kept.forks[seat.dish] = seat.forks }
+    seats[which] = seat
+    for index, sat in seats {
+      expect text_of(tabs[index], ".dish h2, #twirls")
+        == "{dishes[sat.dish].name} | {sat.forks.size}"
+      expect plate_label(tabs[index]).ends_with(words.toppings(plate_after(sat.dish, sat.forks)))
+    }
+
+    scores = json.decode<Scores>(tab.stored(:local, "scores") else "\{}")
+    expect dishes.map(dish => scores.best.get(dish.name)) == kept.best
+  }
 }
