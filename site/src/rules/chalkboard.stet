@@ -26,6 +26,7 @@ pub fn Chalkboard.new(puzzle: Puzzle) -> Chalkboard {
 // Returns none if it has been damaged, and is no longer a special with the par that it gives.
 pub fn Chalkboard.puzzle(self) -> Puzzle? {
   claim if result is some(puzzle) { is_shortest_finish(puzzle.plate, puzzle.solution) }
+  claim if result is some(puzzle) { Chalkboard(puzzle) == self }
 
   if not @fits_the_order() { return none }
   var noodles = List<Noodle>()

@@ -1,7 +1,7 @@
 // One attempt at a plate: its twirls, and how it ends.
 import ./noodle { pulls_add_up }
 import ./plate { Kind, Plate, Topping, keeps_crossings, keeps_lengths }
-import ./square { Square, all_squares }
+import ./square { Square }
 
 pub const pulls_per_twirl = 3
 
@@ -101,7 +101,7 @@ pub fn outcome_of(plate: Plate) -> Outcome {
 }
 
 // Every square where a twirl at `fork` would leave an olive with a meatball.
-pub fn clashes(plate: Plate, fork: Square) -> List<Square> {
+pub fn clashes(plate: Plate, fork: Square) -> Set<Square> {
   claim every square: Square {
     result.has(square)
       == every kind: Kind { twirled(plate, fork).toppings.has(Topping { kind, square }) }
@@ -111,9 +111,8 @@ pub fn clashes(plate: Plate, fork: Square) -> List<Square> {
   claim result.is_empty() == (outcome_of(twirled(plate, fork)) is not :spoiled(_))
 
   after = twirled(plate, fork)
-  all_squares.filter(
-    square => has_olive(after, square) and after.toppings.has(Topping { kind: :meatball, square })
-  )
+  tainted = after.toppings.filter(it => it.kind == :meatball and has_olive(after, it.square))
+  Set.of(tainted.map(meatball => meatball.square))
 }
 
 fn has_olive(plate: Plate, square: Square) -> Bool {
@@ -229,6 +228,8 @@ pub fn Meal.twirl(edit self, fork: Square) -> Bool {
   claim if not result { identical(self, old self) }
 
   if @outcome() != :scattered or not @plate.has_noodle(fork) { return false }
+  proof played_one_more(@served, @forks, fork)
+  prove every done in 0..=@forks.size { (@forks + [fork])[..done] == @forks[..done] }
   @plate = twirled(@plate, fork)
   @forks.push(fork)
   @twirls += 1
