@@ -28,6 +28,7 @@ pub fn Puzzle.solution_from(self, plate: Plate) -> List<Square>? {
 
   var reached = copy @plate
   for index, fork in @solution {
+    // The rest of the solution still ends on the same plate.
     invariant played(reached, @solution[index..]) == played(@plate, @solution)
 
     if reached == plate { return @solution[index..] }
