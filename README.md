@@ -22,7 +22,8 @@ The page is written in Stet, whose pages are experimental. It has only been trie
 - **Par is the fewest twirls possible.** It earns three stars, one twirl more earns two, and any other finish earns one. A bare square, Undo and hints cost nothing.
 - **A hint** follows the dish's known solution. Once you've left that, it looks three twirls ahead, or as far as par if that's further. So it can miss a longer finish, and then says that there may be one.
 - **Only two dead ends get a warning:** an olive that has joined a meatball, and meatballs that no noodles link. Others don't, such as E6 on Two at Once.
-- **A double click is one twirl.** A press does nothing while the fork winds, or with reduced motion, for half a second after a twirl.
+- **A double click is one twirl.** A press does nothing while the fork winds, or with reduced motion, for half a second after a twirl. Opening a dialog cancels a press that's held.
+- **A press on a bare square** is remarked on, ahead of any hint that's showing. A warning outranks both.
 
 ## What the browser keeps
 
@@ -30,19 +31,20 @@ The page is written in Stet, whose pages are experimental. It has only been trie
 - **The unfinished meal of each dish on the menu, and of the latest special.** Coming back to one by any way restores its plate and count, and Undo goes back through its twirls. A spoiled meal is unfinished. A dish whose meal was finished is served fresh.
 - **The latest special,** which the menu offers until another is cooked.
 - **The dish that was last on the table,** which a reload serves. If its meal was finished, a reload serves the first dish that has no stars, or else One Twirl.
-- Undo takes back Start over, until the next twirl, dish or reload. Start over on a fresh plate does nothing.
-- With two tabs open, the latest change to a dish's meal is the one kept. Neither tab's plate changes under its player.
-- A kept meal that's damaged or impossible is dropped, and nothing else is.
+- Undo takes back Start over, until the next twirl, dish or reload. Start over on a fresh plate does nothing. Play again is the same as Start over.
+- With two tabs open, the latest change to a dish's meal is the one kept. Neither tab's plate changes under its player. A tab reloads the dish that was last chosen or played in it, or if there's none, in any tab.
+- A special that another tab has replaced can still be played, but is no longer kept. The card says so then, and when the browser's storage is full.
+- A kept meal that's damaged or impossible is dropped, and so is a damaged special. Other meals and the scores are untouched.
 
 ## What the picture shows
 
-- **Toppings on a crossing** show which strand they ride on, which is the uppermost beneath them.
-- **The preview** tells the toppings that would leave from those that would stay. It marks a square as a clash exactly when the twirl would end with an olive and a meatball there.
+- **Toppings on a crossing** have a hoop round them, made by the strand that they ride on, which is the uppermost beneath them.
+- **The preview** turns the toppings that would leave into pale outlines. It marks a square as a clash, with a red ring and a cross, exactly when the twirl would end with an olive and a meatball there.
 - **The rows' and columns' labels** are dark, and in type of at least 11 pixels in a window 390 wide.
 
 ## What's proved
 
-These hold for every plate and every square, of calls that return. The claims are in [site/src/rules](site/src/rules), and the warning's are in [words.stet](site/src/words.stet).
+These hold for every plate and every square, of calls that return. The claims are in [site/src/rules](site/src/rules), the remark's are in [words.stet](site/src/words.stet), and the one on who records a score is in [app.stet](site/src/app.stet).
 
 The brief's rules:
 
@@ -58,11 +60,19 @@ Play:
 - A twirl never loses or adds a topping, changes its kind, or parts two that share a square. A pull never takes the last noodle from under one that isn't at the fork.
 - A plate counts as a mouthful exactly when one square has every meatball and no olive.
 - A meal starts at no twirls. One is counted exactly when the meal isn't over and the square has a noodle. Otherwise nothing changes.
-- Recording a score keeps the better of the old and the new for that dish, and changes no other dish's.
+- Recording a score keeps the better of the old and the new for that dish, and changes no other dish's. Only the player's twirl records one, so a reload, Start over and Undo don't.
+
+What's kept:
+
+- Every meal, restored or not, is exactly what its twirls make of the plate that it was served, and its count is the number of those twirls.
+- An unfinished meal, even a spoiled one, reads back as it was written. Text that can't be read, twirls that couldn't have been played and a finished meal all give the fresh plate. Storing the text, and fetching the right dish's, is only tested.
+- A special that's read back has the noodles, toppings and solution that were kept, and its par is still the fewest twirls possible. That an undamaged one is always accepted is only tested.
 
 What the player is told:
 
-- Once the fork has stopped winding, the remark is a warning exactly when an olive has joined a meatball, or no chain of noodles links the meatballs. No twirls can then finish that plate. A hint or a bare square never raises a warning or hides one.
+- Once the fork has stopped winding, the remark is a warning exactly when an olive has joined a meatball, or no chain of noodles links the meatballs. No twirls can then finish that plate. A hint or a bare square never raises a warning or hides one. When there's no warning, neither hides the other.
+- A square is found to need a hoop exactly when it has a topping and two noodles or more, and the strand that's found for it is the uppermost. Drawing it is only tested.
+- A square is found to be a clash exactly when the twirl would end with an olive and a meatball there, so there's one exactly when the twirl would spoil the meal. Drawing it is only tested.
 - The square where a plate is found to be spoiled has both an olive and a meatball.
 - A hint looks at least as far ahead as par. One that's taken from a dish's solution leads to the plate that the solution ends on.
 - A finish earns three stars at par, two for one twirl more, and one after that.
@@ -72,23 +82,24 @@ What the player is told:
 ## What's checked as it runs
 
 - Each noodle and plate is checked when it's made, and refused if it has a jump, level strands or anything else that's ruled out above. It's proved that only those are refused, and that play can't lead to one.
-- The chef plays each special's solution through, and starts again if that doesn't end in a mouthful.
+- The chef plays each special's solution through, and starts again if that doesn't end in a mouthful. A kept special is played through and solved again when it's read.
 
 ## What's only tested
 
 - **The menu's pars.** Each dish's solution is played, and the proved solver finds none shorter. A second model of the game, which shares no code with the rules, gets the same par for all sixteen by trying every twirl.
 - That the chef comes up with a special, and that it has what the page orders, on twelve seeds.
 - Which squares make up the plate, and that noodles cross in pairs and at right angles.
-- **The order of strands in the picture.** Page tests read the pixel at each crossing that no topping hides, on every dish before each twirl of its solution. They also read one dish's crossings while the fork winds, and follow one strand's tip across another.
-- **The preview.** Its routes are compared with the twirl for every square of every dish: as served, along its solution, and while it's eaten at random. Its pixels are read on one dish.
-- The page around the rules: that it passes them the right plate and shows their answers, the wording of its sentences, Undo, saving, the controls, the layout, and the rest of the picture. Page tests play every dish, and read back the figures and some of the canvas's pixels.
+- **The order of strands in the picture.** Page tests read the pixel at each crossing that no topping hides, on every dish before each twirl of its solution. They also read one dish's crossings while the fork winds, and follow one strand's tip across another. At the crossings that toppings do hide along those solutions, they read the hoop, in windows 1280 and 390 wide.
+- **The preview.** Its routes are compared with the twirl for every square of every dish: as served, along its solution, and while it's eaten at random. Its pixels are read on one dish for the routes, one for the toppings that would leave, and two for the clashes.
+- **What the browser keeps.** Page tests try reloads, new tabs, damage and full storage. Two tabs also play, undo, start over and reload at random, and are compared with a plain model, scores and all.
+- The page around the rules: that it passes them the right plate and shows their answers, the wording of its sentences, Undo, the controls, the layout, the labels, and the rest of the picture. Page tests play every dish, and read back the figures and some of the canvas's pixels.
 
 The sound switch is tested, but nobody has listened to the sounds.
 
 ## The code
 
-- site/src/rules has the game, the solver, the chef and the menu, with no vars or views. The solver's and the chef's lemmas are in its proofs folder.
+- site/src/rules has the game, the solver, the chef, the menu, and the kept forms of a meal (leftovers) and a special (chalkboard), with no vars or views. The solver's and the chef's lemmas are in its proofs folder.
 - site/src/picture paints a scene on the canvas, and has no vars either.
-- The rest of site/src has the page's state (game, aim, hint and sound) and its views.
+- The rest of site/src has the page's state (game, pantry, aim, hint and sound) and its views.
 
 It uses Stet's look, icons, dialog, shortcuts and undo. It leaves out widgets/menus, since the menu here is a gallery of pictures and not a dropdown, and extra/data_table, since the noodles' lengths are a small bar chart with nothing to sort or select. It leaves out toasts and tooltips too, since a message has to stay for as long as it's true, and every button has a label.
