@@ -1,6 +1,6 @@
 // A meal as the browser keeps it. Only its twirls are kept, and they're played again to restore it.
 import json { Json }
-import ./meal { Meal }
+import ./meal { Meal, can_be_played }
 import ./plate { Plate }
 import ./square { Square }
 
@@ -11,6 +11,8 @@ pub fn pack(meal: Meal) -> Text { json.encode(Leftovers { forks: meal.forks }) }
 
 // Returns none if the text is damaged, or its twirls couldn't have been played on this plate.
 pub fn unpack(served: Plate, text: Str) -> Meal? {
+  claim (result is not none)
+    == (json.try_decode<Leftovers>(text) is some(kept) and can_be_played(served, kept.forks))
   claim if result is some(meal) { meal.served == served }
 
   Meal.replay(served, (try json.try_decode<Leftovers>(text)).forks)
