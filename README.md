@@ -1,6 +1,6 @@
 # One Twirl of Spaghetti
 
-A puzzle on a plate. Plant a fork in a square and twirl it. Every noodle there is reeled in from both ends, and whatever rides on it comes along. Gather all the meatballs into one square, with no olive, in as few twirls as you can. There are sixteen dishes on the menu, and the chef will invent more.
+A puzzle on a plate. Plant a fork in a square and twirl it. Every noodle there is reeled in from both ends, and whatever rides on it comes along. Gather all the meatballs into one square, with no olive, in as few twirls as you can. There are sixteen dishes on the menu, the chef will invent more, and you can lay your own in the kitchen and send them to a friend.
 
     stet run --watch    # serves it at http://127.0.0.1:8080
     stet test           # needs Node 22.15 or later, and Chromium
@@ -25,16 +25,40 @@ The page is written in Stet, whose pages are experimental. It has only been trie
 - **A double click is one twirl.** A press does nothing while the fork winds, or with reduced motion, for half a second after a twirl. Opening a dialog cancels a press that's held.
 - **A press on a bare square** is remarked on, ahead of any hint that's showing. A warning outranks both.
 
+## The kitchen
+
+The menu opens it. A draft starts from an empty plate with no name, or from a copy of the dish on the table as it was served, with its name.
+
+- **A draft has at most five noodles, six meatballs and seven olives.** Flavors go by age, so removing a noodle changes those of the newer ones.
+- **A noodle** has two squares or more, each beside the last, and never meets itself. Two meet only where both pass straight through, at right angles. A new one goes on top.
+- **A topping** is alone in a square with a noodle, even a crossing. Removing a noodle removes the toppings that it leaves on bare squares. At a crossing, it's the upper noodle that's removed.
+- An edit that breaks these rules is refused, with its reason. Editing touches no dish or meal.
+- **To lay a noodle,** press its squares in turn, and the last one again. A press further along a row or column takes in the squares between. Or drag along it and let go. Choosing another tool or Serve finishes it too, and Escape or leaving drops it. The keys 1 to 6 choose the tools.
+- **Undo** takes back each edit, even starting a new draft, until you leave or reload. A whole noodle is one edit, and so is a spell of typing. While a noodle is being laid, Undo takes back its last square.
+- **A dish needs two meatballs, and a name of 1 to 24 characters** once trimmed. A letter with its accents counts as one, and so does an emoji. So that it fits a link, a name also has at most 840 bytes, which is 24 of the longest emoji.
+- **Serve looks four twirls ahead** for the par. If there's no finish that short, it says so and serves nothing. Cancel, an edit or leaving stops the search.
+
+## My dishes, and links
+
+- A dish that's served joins My dishes, oldest first. It plays like any other, and isn't scored. Dishes may share a name, but never a meal or a score.
+- **If the menu already has that name with that very plate,** that dish is served with its meal, whatever its par, and nothing is added. It's the same plate whichever end a noodle was laid from, and in whatever order the toppings went on.
+- **My dishes holds twelve.** A thirteenth, or one that storage has no room for, is served, and the card says that it isn't kept.
+- A dish can be removed, with its meal, after confirming. If it's on the table it can still be played, unkept.
+- **Copy link** works on any dish, and shows the link if the browser won't copy it. A link has at most 2,000 characters, of which 300 are left for the page's own address. It holds the name and the plate and nothing else, so the par is found again when it's opened.
+- **Opening a link** serves its dish by the rules above, once, and never replaces the latest special. If it's unreadable, or its dish is neither on the menu nor one that the kitchen would serve, the page says so and nothing changes.
+
 ## What the browser keeps
 
-- **Your best score for each dish on the menu,** and the sound switch. A reload, Start over or Undo never changes a score. Specials aren't scored.
-- **The unfinished meal of each dish on the menu, and of the latest special.** Coming back to one by any way restores its plate and count, and Undo goes back through its twirls. A spoiled meal is unfinished. A dish whose meal was finished is served fresh.
+- **Your best score for each dish on the menu,** and the sound switch. A reload, Start over or Undo never changes a score. Specials and your own dishes aren't scored.
+- **The unfinished meal of each dish on the menu, including My dishes and the latest special.** Coming back to one by any way restores its plate and count, and Undo goes back through its twirls. A spoiled meal is unfinished. A dish whose meal was finished is served fresh.
 - **The latest special,** which the menu offers until another is cooked.
+- **My dishes,** including all that were added in other tabs.
+- **The draft,** through leaving, serving and reloads. With two tabs in the kitchen, the latest edit is the one kept, and neither tab's draft changes under its cook.
 - **The dish that was last on the table,** which a reload serves. If its meal was finished, a reload serves the first dish that has no stars, or else One Twirl.
 - Undo takes back Start over, until the next twirl, dish or reload. Start over on a fresh plate does nothing. Play again is the same as Start over.
 - With two tabs open, the latest change to a dish's meal is the one kept. Neither tab's plate changes under its player. A tab reloads the dish that was last chosen or played in it, or if there's none, in any tab.
 - A special that another tab has replaced can still be played, but is no longer kept. The card says so then, and when the browser's storage is full.
-- A kept meal that's damaged or impossible is dropped, and so is a damaged special. Other meals and the scores are untouched.
+- A kept meal that's damaged or impossible is dropped, and so is a damaged special, dish or draft. Everything else is untouched.
 
 ## What the picture shows
 
