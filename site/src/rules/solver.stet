@@ -6,6 +6,7 @@ import ./meal {
   takes_more_than, twirled,
 }
 import ./plate { Plate }
+import ./ride { would_gather }
 import ./square { Square, all_squares }
 
 part proofs/solver
@@ -84,6 +85,7 @@ fn Search.follow_first(edit self) -> List<Square>? {
     invariant every index in 0..done { is_tried(lead, all_squares[index], @found, @most_twirls) }
 
     if not lead.plate.has_noodle(fork) { continue }
+    if twirls == @most_twirls and not would_gather(lead.plate, fork) { continue }
     plate = twirled(lead.plate, fork)
     prove played(@start, lead.forks + [fork]) == plate by {
       played_one_more(@start, lead.forks, fork)
