@@ -1,11 +1,29 @@
 // Helpers that the tests share.
+import ./draft { Draft }
 import ./noodle { Noodle }
-import ./plate { Plate }
+import ./plate { Kind, Plate, Topping }
 import ./recipe { Recipe }
 import ./square { Square, all_squares }
 import ./tangle { runs_across }
 
 pub fn at(name: Str) -> Square { Square.named(name) else panic("there's no such square") }
+
+pub fn squares(names: Str) -> List<Square> { names.words().list().map(name => at(name)) }
+
+// Egg runs across, and Tomato runs down over it. Its par is 2.
+pub fn crossroads() -> Draft {
+  var draft = Draft.empty()
+  draft.name = "Crossroads"
+  for path in ["A5 B5 C5 D5 E5 F5 G5 H5 I5", "E1 E2 E3 E4 E5 E6 E7 E8 E9"] {
+    draft = draft.with_noodle(squares(path))
+  }
+
+  for (kind, name) in [(Kind.meatball, "B5"), (Kind.meatball, "G5"), (Kind.olive, "E8")] {
+    draft = draft.with_topping(Topping { kind, square: at(name) })
+  }
+
+  draft
+}
 
 pub fn cook(noodles: List<Text>, meatballs: Str, olives: Str = "") -> Plate {
   Recipe { noodles, meatballs, olives }.cook() else panic("the recipe can't be read")

@@ -57,6 +57,20 @@ pub fn Noodle.height_at(self, square: Square) -> Int? {
 
 pub fn Noodle.touches(self, square: Square) -> Bool { @position_of(square) is not none }
 
+pub fn Noodle.path(self) -> List<Square> { @pieces.map(piece => piece.square) }
+
+// Raises or lowers the piece in this square.
+pub fn Noodle.with_height(self, square: Square, height: Int) -> Noodle {
+  require @touches(square)
+  claim result.path() == @path()
+  claim every other: Square {
+    result.height_at(other) == if other == square { some(height) } else { @height_at(other) }
+  }
+
+  pieces = @pieces.map(it => Piece { ..it, height: if it.square == square { height } else { it.height } })
+  Noodle { ..self, pieces }
+}
+
 // Draws each end one square toward the fork. The noodle slides along its own path, so the squares
 // that it leaves are those at its ends. The piece under the fork is the last to go.
 pub fn Noodle.pulled(self, fork: Square) -> Noodle {

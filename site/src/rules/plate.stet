@@ -165,6 +165,6 @@ spec fn Plate.is_uppermost(self, top: Int, square: Square) -> Bool {
   }
 }
 
-spec fn lies_over(upper: Noodle, lower: Noodle, square: Square) -> Bool {
+pub spec fn lies_over(upper: Noodle, lower: Noodle, square: Square) -> Bool {
   upper.height_at(square) is some(high) and lower.height_at(square) is some(low) and high > low
 }
