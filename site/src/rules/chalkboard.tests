@@ -1,14 +1,5 @@
-import random
-import ./chef { invent }
-import ./kitchen { at }
+import ./kitchen { at, special }
 import ./menu { dishes }
-
-fn special(seed: Int) -> Puzzle {
-  var rng = random.new(seed)
-  loop {
-    if invent(edit rng, special_order) is some(puzzle) { return puzzle }
-  }
-}
 
 test "a special reads back as it was cooked" {
   set_time_limit(5m)

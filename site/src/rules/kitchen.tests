@@ -1,4 +1,6 @@
 // Helpers that the tests share.
+import random
+import ./chef { Puzzle, invent, special_order }
 import ./draft { Draft }
 import ./noodle { Noodle }
 import ./plate { Kind, Plate, Topping }
@@ -23,6 +25,13 @@ pub fn crossroads() -> Draft {
   }
 
   draft
+}
+
+pub fn special(seed: Int) -> Puzzle {
+  var rng = random.new(seed)
+  loop {
+    if invent(edit rng, special_order) is some(puzzle) { return puzzle }
+  }
 }
 
 pub fn cook(noodles: List<Text>, meatballs: Str, olives: Str = "") -> Plate {

@@ -69,7 +69,7 @@ pub fn Square.number(self) -> Int {
   @row * grid_size + @column
 }
 
-fn numbered(number: Int) -> Square {
+pub fn numbered(number: Int) -> Square {
   Square { column: number % grid_size, row: number / grid_size }
 }
 
