@@ -109,6 +109,16 @@ h2, h3 { font-family: var(--font-heading) }
   .ghost:not(:hover) { background: none; color: inherit }
 }
 
+.tools {
+  display: grid;
+  grid-template-columns: repeat(4, 1fr);
+  gap: 0.4rem;
+
+  button { padding-inline: 0.25rem }
+  button:nth-last-child(-n + 2) { grid-column: span 2 }
+  [aria-pressed="true"] { border-color: var(--cobalt); background: var(--cobalt); color: white }
+}
+
 .lengths {
   padding-top: 0.7rem;
   border-top: 1px solid var(--rule);

@@ -1,6 +1,7 @@
-// Which square the player is pointing at. A press can slide to another square, and twirls where
+// Which square the player is pointing at. A press can slide to another square, and acts where
 // it's let go.
 import ./game
+import ./kitchen
 import ./picture/point { Point, picture_size, square_at }
 import ./rules/square { Direction, Square, middle }
 
@@ -22,7 +23,7 @@ pub fn follow(event: PointerEvent) {
 pub fn release(event: PointerEvent) {
   if @pressing != event.id { return }
   @pressing = none
-  if square_under(event) is some(fork) { game.twirl(fork) }
+  if square_under(event) is some(target) { act_on(target) }
 }
 
 pub fn cancel_press() { @pressing = none }
@@ -51,7 +52,11 @@ pub fn steer(event: KeyEvent) {
 }
 
 pub fn confirm(event: KeyEvent) {
-  if not event.repeat and @square is some(fork) { game.twirl(fork) }
+  if not event.repeat and @square is some(target) { act_on(target) }
+}
+
+fn act_on(target: Square) {
+  if kitchen.is_open { kitchen.use_tool(target) } else { game.twirl(target) }
 }
 
 fn is_other_finger(event: PointerEvent) -> Bool { @pressing is some(id) and id != event.id }

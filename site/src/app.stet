@@ -3,10 +3,12 @@ import icons { Icon }
 import widgets/shortcuts
 import ./aim
 import ./card { Controls, Heading, Lengths }
-import ./commands { Action, commands }
+import ./commands { Action, commands, kitchen_commands }
 import ./game
 import ./help_dialog { HelpDialog }
 import ./hint
+import ./kitchen
+import ./kitchen_card { KitchenControls, KitchenHeading }
 import ./menu_dialog { MenuDialog }
 import ./rules/scores { Scores }
 import ./sound
@@ -28,6 +30,11 @@ fn perform(chosen: Action) {
     :hint => hint.ask()
     :menu => open(:menu)
     :help => open(:help)
+    :pick_up(tool) => {
+      kitchen.pick_up(tool)
+      Window.focus("plate")
+    }
+    :undo_edit => kitchen.take_back()
   }
 }
 
@@ -37,29 +44,42 @@ fn open(dialog: Overlay) {
   @overlay = dialog
 }
 
+fn leave_kitchen() {
+  aim.cancel_press()
+  kitchen.leave()
+}
+
 view Page() {
+  live offered = if kitchen.is_open { kitchen_commands } else { commands }
+
   <main
     class="light"
     on.keydown={
-      if @listener.press(event, commands) is some(chosen) {
+      if @listener.press(event, @offered) is some(chosen) {
         perform(chosen)
-      } else {
+      } else if not event.in_text_field {
         aim.steer(event)
       }
     }
   >
     <header class="paper">
       <h1>"One Twirl " <small>"of"</small> " Spaghetti"</h1>
-      <Heading/>
+      if kitchen.is_open { <KitchenHeading/> } else { <Heading/> }
     </header>
     <div class="stage">
       <Stage/>
-      if game.outcome is :mouthful(_) and game.is_at_rest { <Verdict/> }
+      if game.outcome is :mouthful(_) and game.is_at_rest and not kitchen.is_open { <Verdict/> }
     </div>
     <aside class="paper">
-      <Controls/>
-      <Extras/>
-      <Lengths/>
+      if kitchen.is_open {
+        <KitchenControls/>
+        <KitchenExtras/>
+        <Lengths plate={kitchen.draft.plate}/>
+      } else {
+        <Controls/>
+        <Extras/>
+        <Lengths plate={game.meal.plate}/>
+      }
     </aside>
     if @overlay == :menu { <MenuDialog on.close={@overlay = none}/> }
     if @overlay == :help { <HelpDialog on.close={@overlay = none}/> }
@@ -73,5 +93,14 @@ view Extras() {
     <button class="ghost" aria-pressed={sound.is_on} on.click={sound.toggle()}>
       <Icon name={if sound.is_on { icons.volume_2 } else { icons.volume_x }}/>"Sound"
     </button>
+  </div>
+}
+
+view KitchenExtras() {
+  <div class="buttons">
+    <button class="ghost" on.click={leave_kitchen()}>
+      <Icon name={icons.arrow_left}/>"Leave the kitchen"
+    </button>
+    <button class="ghost" on.click={perform(:help)}><Icon name={icons.info}/>"How to play"</button>
   </div>
 }

@@ -4,6 +4,7 @@ import ./game
 import ./hint
 import ./pantry
 import ./picture/flavor { flavor_of }
+import ./rules/plate { Plate }
 import ./words
 
 live remark = words.most_pressing(game.meal, game.is_winding, hint.advice, game.missed)
@@ -44,13 +45,13 @@ pub view Controls() {
 }
 
 // Each bar keeps its length, while the solid part that's on the plate turns into the wound part.
-pub view Lengths() {
-  live longest = game.meal.plate.noodles.map(noodle => noodle.length).max() else 1
+pub view Lengths(plate: Plate) {
+  live longest = plate.noodles.map(noodle => noodle.length).max() else 1
 
   <section class="lengths">
     <h3>"Noodles" <small>"on the plate + on the fork"</small></h3>
     <ul>
-      for index, noodle in game.meal.plate.noodles key index {
+      for index, noodle in plate.noodles key index {
         <li>
           <span>{flavor_of(index).label}</span>
           <span class="bar" style.color={flavor_of(index).color}>

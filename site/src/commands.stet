@@ -1,7 +1,8 @@
 // The keyboard shortcuts.
 import widgets/shortcuts { Command }
+import ./kitchen { Tool }
 
-pub type Action = undo | start_over | hint | menu | help
+pub type Action = undo | start_over | hint | menu | help | pick_up(Tool) | undo_edit
 
 pub const commands: List<Command<Action>> = [
   Command { id: :undo, label: "Undo", keys: "z" },
@@ -10,3 +11,12 @@ pub const commands: List<Command<Action>> = [
   Command { id: :menu, label: "Menu", keys: "m" },
   Command { id: :help, label: "How to play", keys: "?" },
 ]
+
+pub const kitchen_commands: List<Command<Action>> = Tool.all.map(command_for) + [
+  Command { id: Action.undo_edit, label: "Undo", keys: "z" },
+  Command { id: Action.help, label: "How to play", keys: "?" },
+]
+
+fn command_for(tool: Tool) -> Command<Action> {
+  Command { id: :pick_up(tool), label: tool.label, keys: "{Int(tool) + 1}" }
+}

@@ -1,7 +1,9 @@
 // The menu, with a picture of each dish and the stars that it has earned.
 import browser
+import icons { Icon }
 import widgets/dialog { Dialog }
 import ./game
+import ./kitchen
 import ./pantry
 import ./picture/scene { draw_thumbnail }
 import ./rules/dish { Dish }
@@ -30,6 +32,14 @@ pub view MenuDialog(on.close) {
       }
       <p>"Fancy something off the menu?"</p>
       <SpecialButton on.ready={order(value)}/>
+      <button
+        on.click={
+          on.close()
+          kitchen.enter()
+        }
+      >
+        <Icon name={icons.cooking_pot}/>"Kitchen"
+      </button>
     </div>
     <div class="choices">
       for dish in dishes { <Choice dish={dish} on.choose={order(dish)}/> }

@@ -3,7 +3,9 @@ import browser
 import ./aim
 import ./game
 import ./hint
+import ./kitchen
 import ./picture/scene { Scene, draw_scene }
+import ./picture/sketch { Sketch, draw_sketch }
 import ./words
 
 live scene = Scene {
@@ -13,6 +15,15 @@ live scene = Scene {
   hint: hint.square,
   aim: if game.can_twirl { aim.square } else { none },
 }
+
+// While the kitchen is open, its draft takes the place of the scene.
+live sketch: Sketch? = if kitchen.is_open {
+  Sketch { plate: kitchen.draft.plate, aim: aim.square }
+} else {
+  none
+}
+
+live shown = @sketch?.plate else game.meal.plate
 
 // How many of the screen's own pixels the canvas covers, each way.
 var pixels = 0
@@ -34,14 +45,14 @@ fn keep_painted(canvas: HTMLCanvasElement) {
   measure(canvas)
   ResizeObserver(_ => measure(canvas)).observe(canvas)
   loop {
-    (painted, size) = (@scene, @pixels)
+    (painted, sketched, size) = (@scene, @sketch, @pixels)
     if canvas.width != size {
       canvas.width = size
       canvas.height = size
     }
 
-    draw_scene(pen, painted)
-    await until @scene != painted or @pixels != size
+    if sketched is some(draft) { draw_sketch(pen, draft) } else { draw_scene(pen, painted) }
+    await until @scene != painted or @sketch != sketched or @pixels != size
   }
 }
 
@@ -50,7 +61,7 @@ pub view Stage() {
     id="plate"
     role="application"
     tabindex="0"
-    aria-label="The plate. {words.toppings(game.meal.plate)}"
+    aria-label="The plate. {words.toppings(@shown)}"
     on.mount={await keep_painted(element)}
     on.pointerdown={aim.press(event)}
     on.pointermove={aim.follow(event)}
@@ -63,6 +74,6 @@ pub view Stage() {
     on.keydown.space.prevent={aim.confirm(event)}
   ></canvas>
   <p id="aimed" class="sr-only" aria-live="polite">
-    if aim.square is some(square) { {words.contents(game.meal.plate, square)} }
+    if aim.square is some(square) { {words.contents(@shown, square)} }
   </p>
 }

@@ -7,7 +7,7 @@ import ./diner {
 import ./picture/flavor { flavor_of }
 import ./picture/layout { along, distance_to }
 import ./picture/point as geometry { Point, center_of, polar }
-import ./rules/kitchen { at }
+import ./rules/kitchen as helpers { at }
 import ./rules/meal { after_pulls, twirled }
 import ./rules/menu { dishes }
 import ./rules/plate { Plate }

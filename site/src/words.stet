@@ -1,13 +1,19 @@
 // Sentences about a plate.
 import ./hint { Advice }
 import ./picture/flavor { flavor_of }
+import ./rules/draft { Refusal, most_noodles, most_of }
 import ./rules/links { are_linked, is_split }
 import ./rules/meal { Meal, is_hopeless }
 import ./rules/plate { Kind, Plate }
 import ./rules/square { Square }
 
 pub fn toppings(plate: Plate) -> Text {
-  "Meatballs: {squares_of(plate, :meatball).join(", ")}. Olives: {squares_of(plate, :olive).join(", ")}."
+  "Meatballs: {listed(plate, :meatball)}. Olives: {listed(plate, :olive)}."
+}
+
+fn listed(plate: Plate, kind: Kind) -> Text {
+  names = squares_of(plate, kind)
+  if names.is_empty() { "none" } else { names.join(", ") }
 }
 
 fn squares_of(plate: Plate, kind: Kind) -> List<Text> {
@@ -85,5 +91,21 @@ fn advice(given: Advice) -> Remark {
     :none_within(twirls) => Remark {
       text: "There's no finish within {twirls} more twirls. There may be a longer one.",
     }
+  }
+}
+
+pub fn reason(refusal: Refusal) -> Text {
+  match refusal {
+    :too_many_noodles => "A plate has at most {most_noodles} noodles."
+    :too_short => "A noodle needs two squares or more."
+    :jumps => "Each square of a noodle has to be beside the last."
+    :meets_itself => "A noodle can't meet itself."
+    :bad_meeting(square) =>
+      "Noodles can only meet at {square.name()} if both pass straight through, at right angles."
+    :too_many(kind) => "A plate has at most {most_of(kind)} {kind.name}s."
+    :no_noodle(square) => "There's no noodle at {square.name()}."
+    :taken(square) => "There's already a topping at {square.name()}."
+    :no_crossing(square) => "There's no crossing at {square.name()}."
+    :no_topping(square) => "There's no topping at {square.name()}."
   }
 }

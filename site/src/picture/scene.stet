@@ -75,6 +75,7 @@ pub fn draw_thumbnail(pen: Pen, plate: Plate) {
   draw_noodles(pen, layout)
   draw_toppings(pen, layout, :olive)
   draw_toppings(pen, layout, :meatball)
+  draw_hoops(pen, layout)
 }
 
 fn start_picture(pen: Pen) {

@@ -67,7 +67,8 @@ pub fn Noodle.with_height(self, square: Square, height: Int) -> Noodle {
     result.height_at(other) == if other == square { some(height) } else { @height_at(other) }
   }
 
-  pieces = @pieces.map(it => Piece { ..it, height: if it.square == square { height } else { it.height } })
+  pieces =
+    @pieces.map(it => Piece { ..it, height: if it.square == square { height } else { it.height } })
   Noodle { ..self, pieces }
 }
 

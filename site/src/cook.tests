@@ -1,0 +1,25 @@
+// What a person does in the kitchen, for the page tests to share.
+import test_tabs { BrowserTab }
+import ./diner { choose, click_square, point, text_of }
+
+pub fn enter_kitchen(tab: BrowserTab) {
+  tab.click("Menu")
+  tab.click("Kitchen")
+}
+
+pub fn copy_dish(tab: BrowserTab, dish: Str) {
+  choose(tab, dish)
+  enter_kitchen(tab)
+  tab.click("Copy table's dish")
+}
+
+pub fn apply(tab: BrowserTab, tool: Str, squares: Str) {
+  tab.click(tool)
+  for name in squares.words() { click_square(tab, name) }
+}
+
+// What the page says is in a square, from the top down.
+pub fn layers(tab: BrowserTab, name: Str) -> Text {
+  point(tab, name)
+  text_of(tab, "#aimed")["A1: ".size..]
+}

@@ -1,0 +1,53 @@
+// The card beside the plate, while the kitchen is open.
+import icons { Icon }
+import ./game
+import ./kitchen { Tool }
+import ./rules/draft { most_noodles, most_of }
+import ./rules/plate { Kind }
+import ./words
+
+fn stock(kind: Kind) -> Text {
+  "{kitchen.draft.plate.toppings.count(it => it.kind == kind)} of {most_of(kind)} {kind.name}s"
+}
+
+pub view KitchenHeading() {
+  <hgroup class="dish">
+    <h2>"The kitchen"</h2>
+    <p id="stock">
+      "You've used {kitchen.draft.plate.noodles.size} of {most_noodles} noodles, "
+      "{stock(:meatball)} and {stock(:olive)}."
+    </p>
+  </hgroup>
+}
+
+pub view KitchenControls() {
+  <div class="tools" role="group" aria-label="Tools">
+    for tool in Tool.all {
+      <button aria-pressed={tool == kitchen.tool} on.click={kitchen.pick_up(tool)}>
+        {tool.label}
+      </button>
+    }
+  </div>
+  <p id="remark" role="status" class.trouble={kitchen.refusal is not none}>
+    if kitchen.refusal is some(refusal) { {words.reason(refusal)} } else { {kitchen.tool.advice} }
+  </p>
+  <div class="buttons">
+    <button disabled={not kitchen.can_undo} on.click={kitchen.take_back()}>
+      <Icon name={icons.undo_2}/>"Undo"
+    </button>
+    <button on.click={kitchen.start_empty()}>"Empty plate"</button>
+    <button on.click={kitchen.start_from(game.dish)}>"Copy table's dish"</button>
+  </div>
+  <label>
+    "Name"
+    <input
+      dir="auto"
+      autocomplete="off"
+      value={kitchen.draft.name}
+      on.input={kitchen.rename(value)}
+    />
+  </label>
+  if kitchen.has_failed {
+    <p id="unkept" role="alert">"This browser couldn't keep your draft."</p>
+  }
+}
