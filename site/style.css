@@ -109,6 +109,8 @@ h2, h3 { font-family: var(--font-heading) }
   .ghost:not(:hover) { background: none; color: inherit }
 }
 
+.tools + #remark { margin: 0 }
+
 .tools {
   display: grid;
   grid-template-columns: repeat(4, 1fr);

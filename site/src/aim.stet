@@ -1,5 +1,5 @@
 // Which square the player is pointing at. A press can slide to another square, and acts where
-// it's let go.
+// it's let go. In the kitchen, it can also drag a noodle behind it.
 import ./game
 import ./kitchen
 import ./picture/point { Point, picture_size, square_at }
@@ -10,6 +10,9 @@ pub var square: Square? = none
 // The id of the pointer that's down on the plate. Any other finger is ignored.
 var pressing: Int? = none
 
+// While the press is dragging a noodle, how much of that had been laid before.
+var before_drag: List<Square>? = none
+
 pub fn press(event: PointerEvent) {
   if event.button != 0 or @pressing is not none { return }
   @pressing = event.id
@@ -17,20 +20,40 @@ pub fn press(event: PointerEvent) {
 }
 
 pub fn follow(event: PointerEvent) {
-  if not is_other_finger(event) { @square = square_under(event) }
+  if is_other_finger(event) { return }
+  left = replace(edit @square, square_under(event))
+  if @pressing is none or not kitchen.is_open or kitchen.tool != :noodle { return }
+  if @square is some(entered) and entered != left { drag(left else entered, entered) }
+}
+
+fn drag(from: Square, to: Square) {
+  if @before_drag is none {
+    @before_drag = kitchen.path
+    kitchen.lead_to(from)
+    if kitchen.refusal is not none { return cancel_press() }
+  }
+
+  kitchen.drag_to(to)
 }
 
 pub fn release(event: PointerEvent) {
   if @pressing != event.id { return }
   @pressing = none
-  if square_under(event) is some(target) { act_on(target) }
+  if @before_drag.take() is some(path) {
+    kitchen.end_drag(square_under(event), path)
+  } else if square_under(event) is some(target) {
+    act_on(target)
+  }
 }
 
-pub fn cancel_press() { @pressing = none }
+pub fn cancel_press() {
+  @pressing = none
+  if @before_drag.take() is some(path) { kitchen.end_drag(none, path) }
+}
 
 pub fn leave(event: PointerEvent) {
   if is_other_finger(event) { return }
-  @pressing = none
+  cancel_press()
   @square = none
 }
 

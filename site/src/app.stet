@@ -24,6 +24,7 @@ var overlay: Overlay? = none
 var listener = shortcuts.Listener()
 
 fn perform(chosen: Action) {
+  if kitchen.is_open { aim.cancel_press() }
   match chosen {
     :undo => game.take_back()
     :start_over => game.start_over()
@@ -35,6 +36,7 @@ fn perform(chosen: Action) {
       Window.focus("plate")
     }
     :undo_edit => kitchen.take_back()
+    :drop_noodle => kitchen.set_path([])
   }
 }
 

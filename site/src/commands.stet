@@ -2,7 +2,7 @@
 import widgets/shortcuts { Command }
 import ./kitchen { Tool }
 
-pub type Action = undo | start_over | hint | menu | help | pick_up(Tool) | undo_edit
+pub type Action = undo | start_over | hint | menu | help | pick_up(Tool) | undo_edit | drop_noodle
 
 pub const commands: List<Command<Action>> = [
   Command { id: :undo, label: "Undo", keys: "z" },
@@ -14,6 +14,7 @@ pub const commands: List<Command<Action>> = [
 
 pub const kitchen_commands: List<Command<Action>> = Tool.all.map(command_for) + [
   Command { id: Action.undo_edit, label: "Undo", keys: "z" },
+  Command { id: Action.drop_noodle, label: "Drop noodle", keys: "escape" },
   Command { id: Action.help, label: "How to play", keys: "?" },
 ]
 

@@ -18,6 +18,23 @@ pub fn apply(tab: BrowserTab, tool: Str, squares: Str) {
   for name in squares.words() { click_square(tab, name) }
 }
 
+pub fn lay_crossroads(tab: BrowserTab) {
+  enter_kitchen(tab)
+  apply(tab, "Noodle", "A5 I5 I5 E1 E9 E9")
+  apply(tab, "Meatball", "B5 G5")
+  apply(tab, "Olive", "E8")
+  tab.type("Name", "Crossroads")
+}
+
+pub fn drag_along(tab: BrowserTab, squares: Str) {
+  for index, name in squares.words().list() {
+    point(tab, name)
+    if index == 0 { tab.pointer_down() }
+  }
+
+  tab.pointer_up()
+}
+
 // What the page says is in a square, from the top down.
 pub fn layers(tab: BrowserTab, name: Str) -> Text {
   point(tab, name)

@@ -1,6 +1,6 @@
 import widgets/dialog { Dialog }
 import widgets/shortcuts
-import ./commands { commands }
+import ./commands { commands, kitchen_commands }
 
 pub view HelpDialog(on.close) {
   <Dialog class="help" aria-label="The rules" on.close={on.close()}>
@@ -30,5 +30,19 @@ pub view HelpDialog(on.close) {
       "While you aim, toppings that would leave turn pale, and a dot shows where each would stop. A red ring with a cross marks where an olive would join a meatball."
     </p>
     <shortcuts.Sheet commands={commands}/>
+    <h3>"The kitchen"</h3>
+    <p>
+      "Open the kitchen from the menu, and start from an empty plate or a copy of the dish on the table. Choose a tool, and press a square as you would to twirl."
+    </p>
+    <ul>
+      <li>
+        "To lay a noodle, drag along it. Or press its squares in turn, or just its ends and corners, and then the last one again."
+      </li>
+      <li>
+        "A noodle never meets itself, and two meet only where both pass straight through. A new one goes on top, and Swap changes that."
+      </li>
+      <li>"Each topping needs a square to itself, with a noodle in it."</li>
+    </ul>
+    <shortcuts.Sheet commands={kitchen_commands}/>
   </Dialog>
 }

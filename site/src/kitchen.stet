@@ -7,6 +7,7 @@ import ./rules/postcard { Postcard, read_code }
 import ./rules/square { Square }
 
 pub table Tool   | label: Str       | advice: Str {
+  noodle         | "Noodle"         | "Drag to lay a noodle, or press its squares in turn."
   swap           | "Swap"           | "Press a crossing to put the other strand on top."
   meatball       | "Meatball"       | "Press a square that has a noodle to put a meatball there."
   olive          | "Olive"          | "Press a square that has a noodle to put an olive there."
@@ -18,8 +19,11 @@ const draft_key = "draft"
 
 pub var is_open = false
 pub var draft = Draft.empty()
-pub var tool = Tool.swap
+pub var tool = Tool.noodle
 pub var refusal: Refusal? = none
+
+// The squares of the noodle that's being laid, which isn't in the draft yet.
+pub var path = List<Square>()
 
 // Whether the draft couldn't be kept.
 pub var has_failed = false
@@ -29,7 +33,8 @@ var history = History<Draft>.new(max_steps: Size.max_items())
 // Whether the latest edit was to the name, so that a spell of typing is one step for Undo.
 var is_naming = false
 
-pub live can_undo = @history.can_undo()
+pub live is_laying = not @path.is_empty()
+pub live can_undo = @is_laying or @history.can_undo()
 
 pub fn enter() {
   if not @has_failed {
@@ -37,24 +42,27 @@ pub fn enter() {
   }
 
   @is_open = true
-  @tool = :swap
+  @tool = :noodle
   Window.focus("plate")
 }
 
 pub fn leave() {
   @is_open = false
   @history.clear()
+  @path = []
   @is_naming = false
   @refusal = none
 }
 
 pub fn pick_up(chosen: Tool) {
   @tool = chosen
-  @refusal = none
+  finish_noodle()
+  @path = []
 }
 
 pub fn use_tool(square: Square) {
   _ = change_to(match @tool {
+    :noodle => return if @path.last() == square { finish_noodle() } else { lead_to(square) }
     :swap => @draft.swapped(square)
     :meatball => @draft.with_topping(Topping { kind: :meatball, square })
     :olive => @draft.with_topping(Topping { kind: :olive, square })
@@ -62,6 +70,35 @@ pub fn use_tool(square: Square) {
     :remove_noodle => @draft.without_noodle(square)
   }) catch reason {
     @refusal = reason
+  }
+}
+
+pub fn lead_to(square: Square) {
+  _ = set_path(@draft.lead(@path, square)) catch reason { @refusal = reason }
+}
+
+// A drag that has been stopped keeps the reason that stopped it, until it finds a way on.
+pub fn drag_to(square: Square) {
+  _ = set_path(@draft.lead(@path, square)) catch reason { @refusal = @refusal else reason }
+}
+
+// Lays the noodle that has been dragged to `end`, or else goes back to the path before the drag.
+pub fn end_drag(end: Square?, before: [Square]) {
+  if @is_laying and end == @path.last() { finish_noodle() }
+  if @is_laying { @path = before }
+}
+
+pub fn set_path(squares: [Square]) {
+  @path = squares
+  @refusal = none
+}
+
+pub fn finish_noodle() {
+  @refusal = none
+  if not @is_laying { return }
+  _ = change_to(@draft.with_noodle(@path)) catch reason {
+    @refusal = reason
+    if reason == :too_short { @path = [] }
   }
 }
 
@@ -79,12 +116,17 @@ pub fn rename(name: Str) {
 }
 
 pub fn take_back() {
-  if @history.undo(edit @draft) { settle() }
+  if @is_laying {
+    set_path(@path[..@path.size - 1])
+  } else if @history.undo(edit @draft) {
+    settle()
+  }
 }
 
 fn change_to(next: Draft) {
   if next != @draft { @history.record(@draft) }
   @draft = next
+  @path = []
   settle()
 }
 

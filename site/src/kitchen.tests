@@ -1,6 +1,8 @@
 import test_tabs { BrowserTab, css }
-import ./cook { apply, copy_dish, enter_kitchen, layers }
-import ./diner { choose, egg, olive, plate_label, point, shows, sit_down, text_of, tomato, twirl }
+import ./cook { apply, copy_dish, drag_along, enter_kitchen, lay_crossroads, layers }
+import ./diner {
+  choose, egg, olive, pixel_of, plate_label, point, shows, sit_down, text_of, tomato, twirl,
+}
 
 with test_tabs
 
@@ -125,4 +127,92 @@ test "a press that's held while the cook leaves doesn't twirl" {
   tab.press_in("Leave the kitchen", "enter")
   tab.pointer_up()
   expect text_of(tab, "#twirls") == "0"
+}
+
+fn noodles(tab: BrowserTab) -> Text { text_of(tab, ".lengths li > :first-child") }
+
+const beet = "#c9508a"
+
+test "a noodle is laid on top by presses or a drag, and one Undo removes it" {
+  set_time_limit(2m)
+  tab = sit_down()
+  lay_crossroads(tab)
+  expect shows(tab, "E5", tomato)
+  for way in ["press", "drag", "Finish noodle", "Swap"] {
+    match way {
+      "press" => apply(tab, "Noodle", "C4 C5 C6 C6")
+      "drag" => drag_along(tab, "C4 C5 C6")
+      else => {
+        apply(tab, "Noodle", "C4 C5 C6")
+        expect shows(tab, "C4", beet) and noodles(tab) == "Egg | Tomato"
+        tab.click(way)
+      }
+    }
+
+    expect layers(tab, "C5") == "Beet noodle over Egg noodle" and shows(tab, "C5", beet)
+    tab.click("Undo")
+    expect noodles(tab) == "Egg | Tomato" and not shows(tab, "C4", beet)
+  }
+
+  tab.reload()
+  enter_kitchen(tab)
+  expect plate_label(tab) == "The plate. Meatballs: B5, G5. Olives: E8."
+  expect noodles(tab) == "Egg | Tomato" and layers(tab, "E5") == "Tomato noodle over Egg noodle"
+}
+
+test "a noodle that breaks a rule gets its reason, whether it's pressed or dragged" {
+  set_time_limit(2m)
+  tab = sit_down()
+  lay_crossroads(tab)
+  tab.click("Noodle")
+  askew = "Noodles can only meet at C5 if both pass straight through, at right angles."
+  for (squares, reason) in [
+    ("C3 C4 C5 C5", askew),
+    ("C4 C5 D5", askew),
+    ("C5", askew),
+    ("B3 C3 C4 B4 B3", "A noodle can't meet itself."),
+    ("B3 C4", "Each square of a noodle has to be beside the last."),
+  ] {
+    drag_along(tab, squares)
+    expect text_of(tab, "#remark.trouble") == reason and tab.is_disabled("Drop noodle")
+    apply(tab, "Noodle", squares)
+    expect text_of(tab, "#remark.trouble") == reason
+    tab.press("escape")
+  }
+
+  apply(tab, "Noodle", "B3 B3")
+  expect text_of(tab, "#remark.trouble") == "A noodle needs two squares or more."
+  for squares in ["C4 C5 D5 D6", "C5 C6 C7"] {
+    drag_along(tab, squares)
+    expect text_of(tab, "#remark.trouble") == askew and noodles(tab) == "Egg | Tomato"
+  }
+}
+
+test "Undo takes back the last square of a noodle that's being laid" {
+  tab = sit_down()
+  enter_kitchen(tab)
+  apply(tab, "Noodle", "B3 E3 E4")
+  tab.press("z")
+  tab.click("Finish noodle")
+  expect text_of(tab, ".sum") == "4 + 0 = 4"
+}
+
+test "a drag that's interrupted, or let go off the grid, lays nothing" {
+  set_time_limit(2m)
+  tab = sit_down()
+  enter_kitchen(tab)
+  (from, to) = (pixel_of(tab, "B3"), pixel_of(tab, "F3"))
+  for way in ["call", "off", "escape", "?"] {
+    tab.finger_down(css("#plate"), from.0, from.1)
+    tab.finger_move(css("#plate"), to.0, to.1)
+    expect shows(tab, "D3", egg)
+    match way {
+      "call" => tab.cancel_touch()
+      "off" => tab.finger_move(css("#plate"), to.0, 5.0)
+      else => tab.press(way)
+    }
+
+    if way != "call" { tab.finger_up() }
+    expect not shows(tab, "D3", egg)
+  }
 }

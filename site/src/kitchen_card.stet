@@ -14,10 +14,14 @@ pub view KitchenHeading() {
   <hgroup class="dish">
     <h2>"The kitchen"</h2>
     <p id="stock">
-      "You've used {kitchen.draft.plate.noodles.size} of {most_noodles} noodles, "
+      "You've used {kitchen.draft.plate.noodles.size} of {most_noodles} noodles, "<br/>
       "{stock(:meatball)} and {stock(:olive)}."
     </p>
   </hgroup>
+  <div class="buttons">
+    <button on.click={kitchen.start_empty()}>"Empty plate"</button>
+    <button on.click={kitchen.start_from(game.dish)}>"Copy table's dish"</button>
+  </div>
 }
 
 pub view KitchenControls() {
@@ -29,14 +33,22 @@ pub view KitchenControls() {
     }
   </div>
   <p id="remark" role="status" class.trouble={kitchen.refusal is not none}>
-    if kitchen.refusal is some(refusal) { {words.reason(refusal)} } else { {kitchen.tool.advice} }
+    if kitchen.refusal is some(refusal) {
+      {words.reason(refusal)}
+    } else if kitchen.path.last() is some(tip) {
+      "Press the next square, or {tip.name()} again to finish the noodle."
+    } else {
+      {kitchen.tool.advice}
+    }
   </p>
   <div class="buttons">
     <button disabled={not kitchen.can_undo} on.click={kitchen.take_back()}>
       <Icon name={icons.undo_2}/>"Undo"
     </button>
-    <button on.click={kitchen.start_empty()}>"Empty plate"</button>
-    <button on.click={kitchen.start_from(game.dish)}>"Copy table's dish"</button>
+    <button disabled={not kitchen.is_laying} on.click={kitchen.set_path([])}>"Drop noodle"</button>
+    <button disabled={not kitchen.is_laying} on.click={kitchen.finish_noodle()}>
+      "Finish noodle"
+    </button>
   </div>
   <label>
     "Name"

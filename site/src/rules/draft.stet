@@ -156,6 +156,30 @@ pub fn Draft.with_noodle(self, path: [Square]) -> Draft fails Refusal {
   @holding(@plate.noodles + [noodle], @plate.toppings)
 }
 
+// Leads a noodle that's being laid along a row or a column to `target`. It may still be too short,
+// or be halfway through a crossing.
+pub fn Draft.lead(self, path: [Square], target: Square) -> List<Square> fails Refusal {
+  var longer: List<Square> = path
+  while longer.last() != target {
+    longer.push(if longer.last() is some(tip) { step_toward(tip, target) } else { target })
+  }
+
+  _ = @with_noodle(longer) catch reason {
+    is_midway = reason == :bad_meeting(target) and longer.size > 1
+    if reason != :too_short and not is_midway { fail reason }
+  }
+
+  longer
+}
+
+fn step_toward(from: Square, to: Square) -> Square fails Refusal {
+  if from.column != to.column and from.row != to.row { fail Refusal.jumps }
+  Square {
+    column: from.column + (to.column - from.column).clamp(-1, 1),
+    row: from.row + (to.row - from.row).clamp(-1, 1),
+  }
+}
+
 // Removes the uppermost noodle in this square.
 pub fn Draft.without_noodle(self, square: Square) -> Draft fails Refusal {
   claim if succeeds {
