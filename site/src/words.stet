@@ -2,6 +2,7 @@
 import ./hint { Advice }
 import ./picture/flavor { flavor_of }
 import ./rules/draft { Refusal, most_noodles, most_of }
+import ./rules/homemade { highest_par, longest_name }
 import ./rules/links { are_linked, is_split }
 import ./rules/meal { Meal, is_hopeless }
 import ./rules/plate { Kind, Plate }
@@ -107,5 +108,8 @@ pub fn reason(refusal: Refusal) -> Text {
     :taken(square) => "There's already a topping at {square.name()}."
     :no_crossing(square) => "There's no crossing at {square.name()}."
     :no_topping(square) => "There's no topping at {square.name()}."
+    :too_few_meatballs => "A dish needs two meatballs or more."
+    :bad_name => "A dish needs a name of 1 to {longest_name} characters."
+    :no_finish => "There's no finish within {highest_par} twirls."
   }
 }

@@ -3,17 +3,23 @@ import ./chef { Puzzle }
 import ./recipe { Recipe }
 import ./square { Square }
 
-pub data Dish { key name: Text, note: Text, puzzle: Puzzle }
+// The browser keeps a dish's meal by its id. That's its name, unless it's homemade.
+pub data Dish { key id: Text, name: Text, note: Text, puzzle: Puzzle }
+
+pub const homemade_prefix = "dish/"
+
+pub fn Dish.is_homemade(self) -> Bool { @id.starts_with(homemade_prefix) }
 
 // The menu is a constant, so a mistake in one of its recipes stops the build.
 pub fn Dish.new(name: Str, note: Str, recipe: Recipe, forks: Str) -> Dish {
   plate = recipe.cook() else panic("the recipe can't be read")
   solution = forks.words().list().map(fork => Square.named(fork) else panic("no such square"))
-  Dish { name, note, puzzle: Puzzle { plate, solution } }
+  Dish { id: name, name, note, puzzle: Puzzle { plate, solution } }
 }
 
 pub fn Dish.special(take puzzle: Puzzle) -> Dish {
-  Dish { name: "Chef's Special", note: "Tangled to order, just for you.", puzzle }
+  name = "Chef's Special"
+  Dish { id: name, name, note: "Tangled to order, just for you.", puzzle }
 }
 
 pub fn Dish.stars(self, twirls: Int) -> Int {

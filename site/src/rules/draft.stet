@@ -10,6 +10,7 @@ pub table most_of(kind: Kind) -> Int {
   :olive    => 7
 }
 
+// Why an edit can't be made, or a draft can't be served.
 pub type Refusal =
   | too_many_noodles
   | too_short
@@ -21,6 +22,9 @@ pub type Refusal =
   | taken(Square)
   | no_crossing(Square)
   | no_topping(Square)
+  | too_few_meatballs
+  | bad_name
+  | no_finish
 
 pub type Draft { pub name: Text, pub readonly plate: Plate }
   claim obeys_the_kitchen(@plate)

@@ -28,8 +28,8 @@ type Lead { plate: Plate, forks: List<Square> }
 pub type Search {
   leads: Deque<Lead>,
   seen: Set<Fingerprint>,
-  most_twirls: Int,
-  start: ProofOnly<Plate>,
+  pub readonly most_twirls: Int,
+  pub readonly start: ProofOnly<Plate>,
   found: ProofOnly<List<Lead>>,
 }
   claim @found.first() is some(first) and first.plate == @start and first.forks.is_empty()
