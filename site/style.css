@@ -69,6 +69,7 @@ h1 {
 h2, h3 { font-family: var(--font-heading) }
 
 .dish {
+  overflow-wrap: anywhere;
   text-align: center;
 
   h2 { color: var(--cobalt); font-size: 1.4rem; font-weight: 700 }
@@ -120,6 +121,8 @@ h2, h3 { font-family: var(--font-heading) }
   button:nth-last-child(-n + 2) { grid-column: span 2 }
   [aria-pressed="true"] { border-color: var(--cobalt); background: var(--cobalt); color: white }
 }
+
+.serve { display: grid; grid-template-columns: minmax(0, 1fr) auto auto; align-items: end; gap: 0.4rem }
 
 .lengths {
   padding-top: 0.7rem;

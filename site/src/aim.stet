@@ -52,7 +52,10 @@ pub fn cancel_press() {
 }
 
 pub fn leave(event: PointerEvent) {
-  if is_other_finger(event) { return }
+  if not is_other_finger(event) { forget() }
+}
+
+pub fn forget() {
   cancel_press()
   @square = none
 }

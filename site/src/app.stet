@@ -46,11 +46,6 @@ fn open(dialog: Overlay) {
   @overlay = dialog
 }
 
-fn leave_kitchen() {
-  aim.cancel_press()
-  kitchen.leave()
-}
-
 view Page() {
   live offered = if kitchen.is_open { kitchen_commands } else { commands }
 
@@ -100,7 +95,7 @@ view Extras() {
 
 view KitchenExtras() {
   <div class="buttons">
-    <button class="ghost" on.click={leave_kitchen()}>
+    <button class="ghost" on.click={kitchen.leave()}>
       <Icon name={icons.arrow_left}/>"Leave the kitchen"
     </button>
     <button class="ghost" on.click={perform(:help)}><Icon name={icons.info}/>"How to play"</button>

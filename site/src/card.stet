@@ -5,13 +5,14 @@ import ./hint
 import ./pantry
 import ./picture/flavor { flavor_of }
 import ./rules/plate { Plate }
+import ./shelf
 import ./words
 
 live remark = words.most_pressing(game.meal, game.is_winding, hint.advice, game.missed)
 
 pub view Heading() {
   <hgroup class="dish">
-    <h2>{game.dish.name}</h2>
+    <h2 dir="auto">{game.dish.name}</h2>
     <p>{game.dish.note}</p>
   </hgroup>
 }
@@ -39,7 +40,11 @@ pub view Controls() {
       <Icon name={icons.lightbulb}/>"Hint"
     </button>
   </div>
-  if pantry.has_failed {
+  if game.dish.is_homemade() and not shelf.ids.has(game.dish.id) {
+    <p id="unkept" role="alert">
+      "This dish isn't kept." if shelf.is_full { " My dishes is full." }
+    </p>
+  } else if pantry.has_failed {
     <p id="unkept" role="alert">"This browser couldn't keep your meal."</p>
   }
 }

@@ -1,6 +1,6 @@
 // What a person does in the kitchen, for the page tests to share.
-import test_tabs { BrowserTab }
-import ./diner { choose, click_square, point, text_of }
+import test_tabs { BrowserTab, wait }
+import ./diner { a_moment, choose, click_square, point, text_of }
 
 pub fn enter_kitchen(tab: BrowserTab) {
   tab.click("Menu")
@@ -39,4 +39,14 @@ pub fn drag_along(tab: BrowserTab, squares: Str) {
 pub fn layers(tab: BrowserTab, name: Str) -> Text {
   point(tab, name)
   text_of(tab, "#aimed")["A1: ".size..]
+}
+
+pub fn serve(tab: BrowserTab) {
+  tab.click("Serve")
+  wait(a_moment)
+}
+
+// Their keys in the browser's storage.
+pub fn kept_dishes(tab: BrowserTab) -> List<Text> {
+  tab.stored_keys(:local).filter(key => key.starts_with("dish/"))
 }

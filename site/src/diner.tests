@@ -49,6 +49,12 @@ pub fn text_of(tab: BrowserTab, selector: Str) -> Text { tab.texts(css(selector)
 
 pub fn plate_label(tab: BrowserTab) -> Text { tab.attribute(css("#plate"), "aria-label") else "" }
 
+// The dish, its count and its meatballs.
+pub fn seen(tab: BrowserTab) -> Text {
+  label = plate_label(tab)
+  "{text_of(tab, ".dish h2, #twirls")} | {label["The plate. Meatballs: ".size..].cut('.').0}"
+}
+
 // Whether this color, such as "#f6cb5a", is painted near the middle of a square.
 pub fn shows(tab: BrowserTab, name: Str, color: Str) -> Bool {
   (x, y) = pixel_of(tab, name)

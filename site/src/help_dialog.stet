@@ -1,6 +1,7 @@
 import widgets/dialog { Dialog }
 import widgets/shortcuts
 import ./commands { commands, kitchen_commands }
+import ./rules/homemade { highest_par }
 
 pub view HelpDialog(on.close) {
   <Dialog class="help" aria-label="The rules" on.close={on.close()}>
@@ -42,6 +43,9 @@ pub view HelpDialog(on.close) {
         "A noodle never meets itself, and two meet only where both pass straight through. A new one goes on top, and Swap changes that."
       </li>
       <li>"Each topping needs a square to itself, with a noodle in it."</li>
+      <li>
+        "Serve needs a name, two meatballs, and a finish within {highest_par} twirls. The dish then joins My dishes on the menu."
+      </li>
     </ul>
     <shortcuts.Sheet commands={kitchen_commands}/>
   </Dialog>

@@ -1,10 +1,12 @@
 // The draft in the kitchen, and the tool that's in the cook's hand.
 import extra/undo { History }
+import ./aim
 import ./rules/dish { Dish }
 import ./rules/draft { Draft, Refusal }
 import ./rules/plate { Topping }
 import ./rules/postcard { Postcard, read_code }
 import ./rules/square { Square }
+import ./serving { serve_draft }
 
 pub table Tool   | label: Str       | advice: Str {
   noodle         | "Noodle"         | "Drag to lay a noodle, or press its squares in turn."
@@ -49,9 +51,26 @@ pub fn enter() {
 pub fn leave() {
   @is_open = false
   @history.clear()
-  @path = []
   @is_naming = false
-  @refusal = none
+  aim.forget()
+  Window.focus("plate")
+  set_path([])
+}
+
+pub action serve() {
+  skip if running
+
+  await serve_draft(@draft) catch reason {
+    @refusal = reason
+    return
+  }
+
+  leave()
+}
+
+pub fn finish_and_serve() {
+  finish_noodle()
+  if @refusal is none { serve() }
 }
 
 pub fn pick_up(chosen: Tool) {
@@ -91,6 +110,7 @@ pub fn end_drag(end: Square?, before: [Square]) {
 pub fn set_path(squares: [Square]) {
   @path = squares
   @refusal = none
+  serve.stop()
 }
 
 pub fn finish_noodle() {
@@ -135,4 +155,5 @@ fn settle() {
   @has_failed = not Storage.set(:local, draft_key, Postcard(@draft.name, @draft.plate).code())
   @is_naming = false
   @refusal = none
+  serve.stop()
 }

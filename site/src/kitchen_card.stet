@@ -35,6 +35,8 @@ pub view KitchenControls() {
   <p id="remark" role="status" class.trouble={kitchen.refusal is not none}>
     if kitchen.refusal is some(refusal) {
       {words.reason(refusal)}
+    } else if kitchen.serve.running {
+      "Searching for the par…"
     } else if kitchen.path.last() is some(tip) {
       "Press the next square, or {tip.name()} again to finish the noodle."
     } else {
@@ -50,15 +52,21 @@ pub view KitchenControls() {
       "Finish noodle"
     </button>
   </div>
-  <label>
-    "Name"
-    <input
-      dir="auto"
-      autocomplete="off"
-      value={kitchen.draft.name}
-      on.input={kitchen.rename(value)}
-    />
-  </label>
+  <form class="serve" on.submit={kitchen.finish_and_serve()}>
+    <label>
+      "Name"
+      <input
+        dir="auto"
+        autocomplete="off"
+        value={kitchen.draft.name}
+        on.input={kitchen.rename(value)}
+      />
+    </label>
+    <button class="primary" aria-busy={kitchen.serve.running}>"Serve"</button>
+    <button type="button" disabled={not kitchen.serve.running} on.click={kitchen.serve.stop()}>
+      "Cancel"
+    </button>
+  </form>
   if kitchen.has_failed {
     <p id="unkept" role="alert">"This browser couldn't keep your draft."</p>
   }

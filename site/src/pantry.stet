@@ -6,8 +6,9 @@ import ./rules/dish { Dish }
 import ./rules/leftovers { pack, resume, unpack }
 import ./rules/meal { Meal }
 import ./rules/menu { dishes }
+import ./shelf
 
-// This has the name of the dish on the table, both for this tab and for any that's opened later.
+// This has the id of the dish on the table, both for this tab and for any that's opened later.
 const table_key = "table"
 
 live board = storage.slot("special", Chalkboard {})
@@ -17,34 +18,37 @@ pub live special = @board.value.puzzle().map(puzzle => Dish.special(puzzle))
 pub var has_failed = false
 
 pub fn keep_special(dish: Dish) {
-  _ = Storage.set(:local, key_of(dish), none)
+  forget_meal(dish.id)
   @board.set(Chalkboard(dish.puzzle))
 }
 
 pub fn keep(dish: Dish, meal: Meal) {
-  _ = Storage.set(:session, table_key, dish.name)
-  _ = Storage.set(:local, table_key, dish.name)
-  @has_failed = not (is_kept(dish) and Storage.set(:local, key_of(dish), pack(meal)))
+  _ = Storage.set(:session, table_key, dish.id)
+  _ = Storage.set(:local, table_key, dish.id)
+  @has_failed = not (is_kept(dish) and Storage.set(:local, key_of(dish.id), pack(meal)))
 }
+
+pub fn forget_meal(id: Str) { _ = Storage.set(:local, key_of(id), none) }
 
 pub fn meal_of(dish: Dish) -> Meal { resume(dish.puzzle.plate, kept_text(dish)) }
 
 // The dish that was last on the table, unless its meal was finished.
 pub fn last_dish() -> Dish? {
-  name = try (Storage.get(:session, table_key) else Storage.get(:local, table_key))
-  dish = try (dishes.first_where(it => it.name == name) else @special)
-  if dish.name != name { return none }
+  id = try (Storage.get(:session, table_key) else Storage.get(:local, table_key))
+  dish = try (dishes.first_where(it => it.id == id) else shelf.fetch(id) else @special)
+  if dish.id != id { return none }
   if unpack(dish.puzzle.plate, kept_text(dish))?.outcome() is some(:mouthful(_)) { return none }
   dish
 }
 
 // Specials share a key, which belongs to the one that a reload would find.
 fn is_kept(dish: Dish) -> Bool {
+  if dish.is_homemade() { return Storage.get(:local, dish.id) is not none }
   dishes.has(dish) or (dish == @special and not @board.has_failed)
 }
 
 fn kept_text(dish: Dish) -> Text {
-  if is_kept(dish) and Storage.get(:local, key_of(dish)) is some(text) { text } else { "" }
+  if is_kept(dish) and Storage.get(:local, key_of(dish.id)) is some(text) { text } else { "" }
 }
 
-fn key_of(dish: Dish) -> Text { "meal/{dish.name}" }
+fn key_of(id: Str) -> Text { "meal/{id}" }

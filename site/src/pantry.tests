@@ -1,7 +1,7 @@
 import json
 import random
 import test_tabs { BrowserTab, css, wait }
-import ./diner { choose, click_square, plate_label, sit_down, text_of, twirl }
+import ./diner { choose, click_square, plate_label, seen, sit_down, text_of, twirl }
 import ./rules/meal { outcome_of, twirled }
 import ./rules/menu { dishes }
 import ./rules/plate { Plate }
@@ -10,12 +10,6 @@ import ./rules/square { Square, all_squares }
 import ./words
 
 with test_tabs
-
-// The dish, its count and its meatballs.
-fn seen(tab: BrowserTab) -> Text {
-  label = plate_label(tab)
-  "{text_of(tab, ".dish h2, #twirls")} | {label["The plate. Meatballs: ".size..].cut('.').0}"
-}
 
 const fresh_knot = "Nonna's Knot | 0 | F3, A7, B2, D5, D1, D8"
 const knot_after_two = "Nonna's Knot | 2 | F2, A7, B2, C2, F2, D8"
