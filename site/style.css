@@ -69,7 +69,6 @@ h1 {
 h2, h3 { font-family: var(--font-heading) }
 
 .dish {
-  overflow-wrap: anywhere;
   text-align: center;
 
   h2 { color: var(--cobalt); font-size: 1.4rem; font-weight: 700 }
@@ -215,6 +214,22 @@ dialog.help li + li { margin-top: 0.4rem }
   small { display: flex; align-items: center; gap: 0.4rem }
   &:hover, &[aria-current="true"] { background: #f3e6c6 }
 }
+
+.mine {
+  padding-bottom: 0.6rem;
+  border-bottom: 1px solid var(--rule);
+  text-align: center;
+
+  h3 { margin: 0; font-size: 1.15rem }
+  ul { margin: 0; padding: 0 }
+  li { display: grid; grid-template: 1fr auto / minmax(0, 1fr); margin: 0 }
+  .choice { align-content: start; text-align: center; white-space: normal }
+  .small { justify-self: center }
+  .unchecked { align-content: center; height: 14rem }
+}
+
+/* A name may be one long word. */
+.dish, .mine, dialog.confirm { overflow-wrap: anywhere }
 
 /* On a wide screen the halves are stacked beside the plate. */
 @media (min-width: 44rem) and (min-aspect-ratio: 1/1) {

@@ -1,5 +1,6 @@
 // One Twirl of Spaghetti: reel in noodles to gather the meatballs, and leave the olives behind.
 import icons { Icon }
+import widgets/dialog { ConfirmDialog }
 import widgets/shortcuts
 import ./aim
 import ./card { Controls, Heading, Lengths }
@@ -40,10 +41,10 @@ fn perform(chosen: Action) {
   }
 }
 
-fn open(dialog: Overlay) {
+fn open(chosen: Overlay) {
   // The plate would still hear a held press being let go, from behind the dialog.
   aim.cancel_press()
-  @overlay = dialog
+  @overlay = chosen
 }
 
 view Page() {
@@ -80,6 +81,7 @@ view Page() {
     </aside>
     if @overlay == :menu { <MenuDialog on.close={@overlay = none}/> }
     if @overlay == :help { <HelpDialog on.close={@overlay = none}/> }
+    <ConfirmDialog/>
   </main>
 }
 

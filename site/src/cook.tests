@@ -1,6 +1,10 @@
 // What a person does in the kitchen, for the page tests to share.
 import test_tabs { BrowserTab, wait }
 import ./diner { a_moment, choose, click_square, point, text_of }
+import ./rules/chef { Puzzle }
+import ./rules/dish { Dish }
+import ./rules/homemade { id_of, preserve }
+import ./rules/kitchen as helpers { at, crossroads }
 
 pub fn enter_kitchen(tab: BrowserTab) {
   tab.click("Menu")
@@ -49,4 +53,28 @@ pub fn serve(tab: BrowserTab) {
 // Their keys in the browser's storage.
 pub fn kept_dishes(tab: BrowserTab) -> List<Text> {
   tab.stored_keys(:local).filter(key => key.starts_with("dish/"))
+}
+
+// Their names and pars, as the menu shows them.
+pub fn my_dishes(tab: BrowserTab) -> Text {
+  tab.click("Menu")
+  wait(a_moment)
+  listed = text_of(tab, ".mine .choice > :is(strong, small)")
+  tab.click("Close")
+  listed
+}
+
+// Keeps Crossroads under the names "No. 1" and so on, as another tab would, and returns their ids.
+pub fn stock_shelf(tab: BrowserTab, count: Int) -> List<Text> {
+  puzzle = Puzzle { plate: crossroads().plate, solution: [at("B5"), at("F5")] }
+  var ids = List<Text>()
+  for number in 1..=count {
+    name = "No. {number}"
+    dish = Dish { id: id_of(name, puzzle.plate), name, note: "", puzzle }
+    added = Moment.checked_from_ms(number) else panic("it's in 1970")
+    tab.store(:local, dish.id, preserve(dish, added))
+    ids.push(dish.id)
+  }
+
+  ids
 }

@@ -81,7 +81,8 @@ test "a copy of a dish on the menu gets its par, and reads back from storage" {
 }
 
 test "a kept dish whose solution is too short, too long or wrong is dropped" {
-  solution = squares(each("", "B5", "E1 B5 F5", "A3 A3"))
+  solution = squares(each("", "B5", "D5 B5 F5", "A3 A3"))
+  expect finishes(crossroads().plate, solution) == (solution.size == 3)
   postcard = Postcard("Crossroads", crossroads().plate)
   expect open_jar(json.encode(Jar { added: Clock.now(), postcard, solution })) is none
 }
