@@ -123,6 +123,26 @@ h2, h3 { font-family: var(--font-heading) }
 
 .serve { display: grid; grid-template-columns: minmax(0, 1fr) auto auto; align-items: end; gap: 0.4rem }
 
+.share, .complaint {
+  display: grid;
+  align-items: center;
+  gap: 0.4rem 0.75rem;
+  font-size: 0.875rem;
+
+  p { margin: 0 }
+}
+
+.share { grid-template-columns: auto minmax(0, 1fr) }
+.share label { grid-column: span 2 }
+
+.complaint {
+  grid-template-columns: 1fr auto;
+  padding: 0.5rem 0.75rem;
+  border-radius: 6px;
+  background: #fbdcd3;
+  color: #84200f;
+}
+
 .lengths {
   padding-top: 0.7rem;
   border-top: 1px solid var(--rule);

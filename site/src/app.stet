@@ -1,5 +1,6 @@
 // One Twirl of Spaghetti: reel in noodles to gather the meatballs, and leave the olives behind.
 import icons { Icon }
+import router
 import widgets/dialog { ConfirmDialog }
 import widgets/shortcuts
 import ./aim
@@ -12,9 +13,12 @@ import ./kitchen
 import ./kitchen_card { KitchenControls, KitchenHeading }
 import ./menu_dialog { MenuDialog }
 import ./rules/scores { Scores }
+import ./sharing { BrowserCopier, Copier, CopyLink, LinkNews }
 import ./sound
 import ./stage { Stage }
 import ./verdict { Verdict }
+
+with Copier = BrowserCopier {}
 
 // Only a twirl records a score, so a reload, Start over or Undo never does.
 claim never uses Scores.record except [game.twirl]
@@ -47,6 +51,17 @@ fn open(chosen: Overlay) {
   @overlay = chosen
 }
 
+// A link that's pasted over the address doesn't load the page again.
+task follow_links {
+  restart on router.fragment()
+
+  code = sharing.take_code() else return
+  @overlay = none
+  aim.cancel_press()
+  if kitchen.is_open { kitchen.leave() }
+  sharing.open(code)
+}
+
 view Page() {
   live offered = if kitchen.is_open { kitchen_commands } else { commands }
 
@@ -63,6 +78,7 @@ view Page() {
     <header class="paper">
       <h1>"One Twirl " <small>"of"</small> " Spaghetti"</h1>
       if kitchen.is_open { <KitchenHeading/> } else { <Heading/> }
+      <LinkNews/>
     </header>
     <div class="stage">
       <Stage/>
@@ -76,6 +92,7 @@ view Page() {
       } else {
         <Controls/>
         <Extras/>
+        <CopyLink key={game.dish}/>
         <Lengths plate={game.meal.plate}/>
       }
     </aside>

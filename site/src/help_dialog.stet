@@ -30,6 +30,9 @@ pub view HelpDialog(on.close) {
     <p>
       "While you aim, toppings that would leave turn pale, and a dot shows where each would stop. A red ring with a cross marks where an olive would join a meatball."
     </p>
+    <p>
+      "Copy link gives you a link to the dish on the table, with none of your twirls or scores."
+    </p>
     <shortcuts.Sheet commands={commands}/>
     <h3>"The kitchen"</h3>
     <p>

@@ -1,0 +1,96 @@
+// Links to dishes. A dish goes after the #, so no server ever sees it.
+import browser
+import icons { Icon }
+import router
+import widgets/dialog { AlertDialog }
+import ./game
+import ./rules/dish { Dish }
+import ./rules/postcard { Postcard, read_code }
+import ./serving { serve_draft }
+import ./words
+
+const marker = "dish="
+
+// Why the link that was opened hasn't been served.
+var complaint: Text? = none
+
+fn link_to(dish: Dish) -> Text {
+  "{window.origin}{window.location.pathname}#{marker}{Postcard(dish.name, dish.puzzle.plate).code()}"
+}
+
+// Takes a link's dish out of the address, so that it acts only once.
+pub fn take_code() -> Text? {
+  code: Text = try router.fragment().strip_prefix(marker)
+  router.replace(Href.on_this_site(router.url.cut('#').0) else "/")
+  code
+}
+
+pub action open(code: Text) {
+  restart if running
+
+  @complaint = none
+  draft = read_code(code) else {
+    @complaint = "That link is damaged, so nothing has changed."
+    return
+  }
+
+  await serve_draft(draft) catch reason {
+    @complaint = "That link's dish can't be served. {words.reason(reason)}"
+  }
+}
+
+pub view LinkNews() {
+  if @complaint is some(text) {
+    <div class="complaint">
+      <p role="alert">{text}</p>
+      <button on.click={@complaint = none}>"Dismiss"</button>
+    </div>
+  }
+  if open.running {
+    <AlertDialog aria-label="Opening a link" on.close={open.stop()}>
+      <p>"Searching for the par of this link's dish…"</p>
+      <button on.click={open.stop()}>"Cancel"</button>
+    </AlertDialog>
+  }
+}
+
+// The clipboard is behind a port of our own, so that a test can have it refuse.
+pub port Copier {
+  write(text: Str) within forever -> copied | refused
+}
+
+pub data BrowserCopier {}
+
+pub BrowserCopier is Copier {
+  fn write(self, text: Str) -> Copier.write {
+    if await Clipboard.write(text) { :copied } else { :refused }
+  }
+}
+
+pub view CopyLink() {
+  var is_copied = false
+  var uncopied: Text? = none
+
+  action send() {
+    restart if running
+
+    link = link_to(game.dish)
+    @is_copied = (await Copier.write(link)) is :copied
+    @uncopied = if @is_copied { none } else { link }
+    await sleep(5s)
+    @is_copied = false
+  }
+
+  <div class="share">
+    <button on.click={send()}><Icon name={icons.link}/>"Copy link"</button>
+    <p role="status">
+      if @is_copied { "The link is copied." } else { "Send this dish to a friend." }
+    </p>
+    if @uncopied is some(link) {
+      <label>
+        "This browser won't copy it, so copy it from here."
+        <input readonly autofocus value={link} on.mount={element.select()}/>
+      </label>
+    }
+  </div>
+}

@@ -1,0 +1,178 @@
+import test_tabs { BrowserTab, becomes_true, css, open_tab, wait }
+import ./cook { kept_dishes, lay_crossroads, my_dishes, serve, stock_shelf }
+import ./diner { a_moment, choose, plate_label, seen, sit_down, text_of, twirl }
+import ./rules/kitchen { crossroads }
+import ./rules/menu { dishes }
+import ./rules/plate { Plate }
+
+with test_tabs
+
+// The link's path and fragment.
+fn copy_link(tab: BrowserTab) -> Text {
+  tab.click("Copy link")
+  link = tab.copied() else panic("nothing was copied")
+  expect link.starts_with("http") and link.size <= 2000 and tab.is_visible("The link is copied.")
+  "/#{link.cut_text("/#").1 else panic("it has no fragment")}"
+}
+
+fn address_of(name: Str, plate: Plate) -> Text { "/#dish={Postcard(name, plate).code()}" }
+
+fn friend_opens(address: Str) -> BrowserTab {
+  tab = open_tab(address, browser: "friend")
+  tab.set_reduced_motion(true)
+  wait(a_moment)
+  tab
+}
+
+test "a link serves its dish without the sender's twirls, and acts once" {
+  set_time_limit(2m)
+  tab = sit_down()
+  lay_crossroads(tab)
+  serve(tab)
+  link = copy_link(tab)
+  twirl(tab, "B5")
+  expect copy_link(tab) == link
+
+  friend = friend_opens(link)
+  expect seen(friend) == "Crossroads | 0 | B5, G5" and text_of(friend, "#par") == "2"
+  twirl(friend, "B5")
+  for _ in 0..2 {
+    friend.visit(link)
+    wait(a_moment)
+    expect seen(friend) == "Crossroads | 1 | B5, E5" and my_dishes(friend) == "Crossroads | Par 2"
+    choose(friend, "Tricolore")
+    friend.reload()
+    wait(a_moment)
+    expect text_of(friend, ".dish h2") == "Tricolore" and friend.address() == "/"
+  }
+}
+
+test "a name comes through a link just as it was typed" {
+  set_time_limit(2m)
+  name = "<b>Zoë & 麺</b> #1?"
+  tab = sit_down()
+  lay_crossroads(tab)
+  tab.type("Name", name)
+  serve(tab)
+  friend = friend_opens(copy_link(tab))
+  expect text_of(friend, ".dish h2") == name and my_dishes(friend) == "{name} | Par 2"
+}
+
+test "a link to one of the sixteen serves the menu's dish, and adds nothing" {
+  tab = sit_down()
+  _ = copy_link(tab)
+  choose(tab, "Nonna's Knot")
+  expect not tab.is_visible("The link is copied.")
+  friend = friend_opens(copy_link(tab))
+  friend.reload()
+  expect text_of(friend, ".dish h2, #par") == "Nonna's Knot | 5" and kept_dishes(friend).is_empty()
+}
+
+fn one_into_a_special(tab: BrowserTab) -> Text {
+  tab.click("Menu")
+  tab.click("Cook a special")
+  expect becomes_true(10s, () => tab.count(css("dialog")) == 0)
+  fresh = plate_label(tab)
+  tab.click("Hint")
+  twirl(tab, text_of(tab, "#remark")[4..6])
+  fresh
+}
+
+test "a link to a special joins My dishes, unless it's this browser's own latest" {
+  set_time_limit(3m)
+  (tab, friend) = (sit_down(), friend_opens("/"))
+  sent = one_into_a_special(tab)
+  expect one_into_a_special(friend) != sent
+  own = plate_label(friend)
+  link = copy_link(tab)
+  friend.visit(link)
+  wait(a_moment)
+  expect plate_label(friend) == sent and my_dishes(friend) == "Chef's Special | Par 3"
+  friend.reload()
+  expect plate_label(friend) == sent and text_of(friend, "#twirls") == "0"
+  friend.click("Menu")
+  friend.click(css(".special .choice"))
+  expect plate_label(friend) == own and text_of(friend, "#twirls") == "1"
+
+  choose(tab, "Tricolore")
+  tab.visit(link)
+  expect text_of(tab, ".dish h2, #twirls") == "Chef's Special | 1" and my_dishes(tab) == ""
+}
+
+fn all_kept(tab: BrowserTab) -> List<(Text, Text?)> {
+  tab.stored_keys(:local).map(key => (key, tab.stored(:local, key)))
+}
+
+test "a link that's cut off or altered is refused, and nothing changes" {
+  set_time_limit(3m)
+  plate = crossroads().plate
+  whole = address_of("Crossroads", plate)
+  tab = friend_opens("/")
+  twirl(tab, "E5")
+  tab.visit(whole)
+  wait(a_moment)
+  twirl(tab, "B5")
+  before = all_kept(tab)
+  (damaged, unfit) =
+    ("That link is damaged, so nothing has changed.", "That link's dish can't be served.")
+  cross: List<Text> = ["A5 RRRrRRRR", "E1 DDDDDDDD"]
+  for (address, said) in [
+    ("{whole[..whole.size / 2]}", "{damaged}"),
+    ("/#dish=%E0%A4%", "{damaged}"),
+    (
+      address_of(
+        "Crossroads",
+        kitchen.cook(cross + ["B2 R", "B3 R", "B7 R", "B8 R"], "B5 G5", "E8"),
+      ),
+      "{damaged}",
+    ),
+    (address_of("Crossroads", kitchen.cook(cross, "B5 G5", "E8 B5")), "{damaged}"),
+    (
+      address_of("Crossroads", kitchen.cook(cross, "B5")),
+      "{unfit} A dish needs two meatballs or more.",
+    ),
+    (address_of("x".repeat(25), plate), "{unfit} A dish needs a name of 1 to 24 characters."),
+    (
+      address_of("Monday Lunch", dishes[14].puzzle.plate),
+      "{unfit} There's no finish within 4 twirls.",
+    ),
+  ] {
+    opened = friend_opens(address)
+    expect text_of(opened, ".complaint p") == said
+    expect seen(opened) == "Crossroads | 1 | B5, E5" and all_kept(opened) == before
+    opened.click("Dismiss")
+    expect opened.count(css(".complaint")) == 0 and opened.address() == "/"
+    opened.close()
+  }
+}
+
+test "a link to a thirteenth dish is served unkept, and the twelve stay" {
+  tab = sit_down()
+  twelve = stock_shelf(tab, 12)
+  tab.visit(address_of("Crossroads", crossroads().plate))
+  wait(a_moment)
+  expect text_of(tab, ".dish h2, #unkept")
+    == "Crossroads | This dish isn't kept. My dishes is full."
+  expect kept_dishes(tab) == twelve.sorted()
+}
+
+test "the search for a link's par can be canceled" {
+  tab = open_tab(address_of("Crossroads", crossroads().plate))
+  tab.click("Cancel")
+  wait(a_moment)
+  expect text_of(tab, ".dish h2") == "One Twirl" and all_kept(tab).is_empty()
+}
+
+type LockedClipboard {}
+
+LockedClipboard is Copier {
+  fn write(self, _text: Str) -> Copier.write { :refused }
+}
+
+test "a link that the browser won't copy is shown" with Copier = LockedClipboard {} {
+  tab = sit_down()
+  tab.click("Copy link")
+  wait(10s)
+  expect tab.is_focused(css(".share input"))
+  expect tab.value(css(".share input")).ends_with(address_of("One Twirl", dishes[0].puzzle.plate))
+}
