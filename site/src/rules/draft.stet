@@ -34,7 +34,7 @@ pub spec fn obeys_the_kitchen(plate: Plate) -> Bool {
 }
 
 // That each square is beside the last, and that none comes twice, is true of any Noodle.
-spec fn are_well_laid(noodles: [Noodle]) -> Bool {
+pub spec fn are_well_laid(noodles: [Noodle]) -> Bool {
   noodles.size <= 5 and every later, newer in noodles {
     newer.pieces.size >= 2 and every piece in newer.pieces {
       every earlier in 0..later {

@@ -11,7 +11,7 @@ pub type Plate { pub readonly noodles: List<Noodle>, pub readonly toppings: List
   claim every topping in @toppings { topping.square.is_on_plate() }
 
 // Wherever two noodles meet, one is above the other.
-spec fn are_layered(noodles: [Noodle]) -> Bool {
+pub spec fn are_layered(noodles: [Noodle]) -> Bool {
   every square: Square {
     every a, first in noodles {
       every b, second in noodles {
@@ -83,7 +83,7 @@ pub fn Plate.hidden_carrier(self, square: Square) -> Int? {
 }
 
 // Where one pull takes whatever is riding in this square.
-fn Plate.carry(self, square: Square, fork: Square) -> Square {
+pub fn Plate.carry(self, square: Square, fork: Square) -> Square {
   top = @top_noodle(square) else return square
   @noodles[top].slide(square, fork)
 }
