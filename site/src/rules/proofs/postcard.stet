@@ -22,20 +22,6 @@ spec fn are_flattened(noodles: [Noodle], sent: Plate) -> Bool {
     and every index, noodle in noodles { is_flattened(noodle.pieces, sent, index) }
 }
 
-proof fn lies_alike(noodle: Noodle, sent: Plate, index: Int) {
-  require is_flattened(noodle.pieces, sent, index)
-  claim noodle.path() == sent.noodles[index].path()
-  claim every square: Square {
-    noodle.position_of(square) == sent.noodles[index].position_of(square)
-  }
-
-  claim every square: Square {
-    if noodle.height_at(square) is some(height) {
-      height == (if sent.top_noodle(square) == index { 1 } else { 0 })
-    }
-  }
-}
-
 proof fn meet_in_pairs(noodles: [Noodle], square: Square) {
   require are_well_laid(noodles)
   claim every c, third in noodles {
@@ -57,8 +43,6 @@ proof fn order_survives(noodles: [Noodle], sent: Plate, square: Square) {
       and if noodle.height_at(square) is some(height) {
         height == (if sent.top_noodle(square) == index { 1 } else { 0 })
       }
-  } by {
-    lies_alike(noodle, sent, index)
   }
 }
 
@@ -78,8 +62,6 @@ proof fn flattening_is_harmless(noodles: [Noodle], sent: Plate) {
     noodle.path() == sent.noodles[index].path() and every square: Square {
       noodle.position_of(square) == sent.noodles[index].position_of(square)
     }
-  } by {
-    lies_alike(noodle, sent, index)
   }
 
   prove every square: Square { keeps_order(sent.noodles, noodles, square) } by {
