@@ -3,6 +3,7 @@ import icons { Icon }
 import router
 import widgets/dialog { ConfirmDialog }
 import widgets/shortcuts
+import widgets/toasts { ToastList }
 import ./aim
 import ./card { Controls, Heading, Lengths }
 import ./commands { Action, commands, kitchen_commands }
@@ -99,6 +100,7 @@ view Page() {
     if @overlay == :menu { <MenuDialog on.close={@overlay = none}/> }
     if @overlay == :help { <HelpDialog on.close={@overlay = none}/> }
     <ConfirmDialog/>
+    <ToastList/>
   </main>
 }
 

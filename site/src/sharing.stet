@@ -3,6 +3,7 @@ import browser
 import icons { Icon }
 import router
 import widgets/dialog { AlertDialog }
+import widgets/toasts
 import ./game
 import ./rules/dish { Dish }
 import ./rules/postcard { Postcard, read_code }
@@ -68,24 +69,20 @@ pub BrowserCopier is Copier {
 }
 
 pub view CopyLink() {
-  var is_copied = false
   var uncopied: Text? = none
 
   action send() {
     restart if running
 
     link = link_to(game.dish)
-    @is_copied = (await Copier.write(link)) is :copied
-    @uncopied = if @is_copied { none } else { link }
-    await sleep(5s)
-    @is_copied = false
+    is_copied = (await Copier.write(link)) is :copied
+    @uncopied = if is_copied { none } else { link }
+    if is_copied { toasts.show("The link is copied.", kind: :success) }
   }
 
   <div class="share">
     <button on.click={send()}><Icon name={icons.link}/>"Copy link"</button>
-    <p role="status">
-      if @is_copied { "The link is copied." } else { "Send this dish to a friend." }
-    </p>
+    <p>"Send this dish to a friend."</p>
     if @uncopied is some(link) {
       <label>
         "This browser won't copy it, so copy it from here."

@@ -60,9 +60,7 @@ test "a name comes through a link just as it was typed" {
 
 test "a link to one of the sixteen serves the menu's dish, and adds nothing" {
   tab = sit_down()
-  _ = copy_link(tab)
   choose(tab, "Nonna's Knot")
-  expect not tab.is_visible("The link is copied.")
   friend = friend_opens(copy_link(tab))
   friend.reload()
   expect text_of(friend, ".dish h2, #par") == "Nonna's Knot | 5" and kept_dishes(friend).is_empty()
@@ -172,7 +170,10 @@ LockedClipboard is Copier {
 test "a link that the browser won't copy is shown" with Copier = LockedClipboard {} {
   tab = sit_down()
   tab.click("Copy link")
+  expect not tab.is_visible("The link is copied.")
   wait(10s)
   expect tab.is_focused(css(".share input"))
   expect tab.value(css(".share input")).ends_with(address_of("One Twirl", dishes[0].puzzle.plate))
+  choose(tab, "Tricolore")
+  expect tab.count(css(".share input")) == 0
 }
