@@ -121,7 +121,8 @@ h2, h3 { font-family: var(--font-heading) }
   [aria-pressed="true"] { border-color: var(--cobalt); background: var(--cobalt); color: white }
 }
 
-.serve { display: grid; grid-template-columns: minmax(0, 1fr) auto auto; align-items: end; gap: 0.4rem }
+.serve { display: grid; grid-template-columns: minmax(0, 1fr) 5.5rem auto; gap: 0.4rem }
+.serve button { place-self: end stretch }
 
 .share, .complaint {
   display: grid;
