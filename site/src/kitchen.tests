@@ -216,3 +216,13 @@ test "a drag that's interrupted, or let go off the grid, lays nothing" {
     expect not shows(tab, "D3", egg)
   }
 }
+
+test "the kitchen fits a small phone, and pressing things at random never breaks it" {
+  set_time_limit(3m)
+  tab = sit_down()
+  tab.resize(320, 640)
+  copy_dish(tab, each("One Twirl", "Tricolore"))
+  expect not tab.overflows_horizontally(css("html"))
+  tab.run_random_steps(60)
+  expect tab.count(css("#plate")) == 1
+}
