@@ -36,13 +36,14 @@ The menu opens it. A draft starts from an empty plate with no name, or from a co
 - **To lay a noodle,** press its squares in turn, and the last one again. A press further along a row or column takes in the squares between. Or drag along it and let go. Choosing another tool or Serve finishes it too, and Escape or leaving drops it. The keys 1 to 6 choose the tools.
 - **Undo** takes back each edit, even starting a new draft, until you leave or reload. A whole noodle is one edit, and so is a spell of typing. While a noodle is being laid, Undo takes back its last square.
 - **A dish needs two meatballs, and a name of 1 to 24 characters** once trimmed. A letter with its accents counts as one, and so does an emoji. So that it fits a link, a name also has at most 840 bytes, which is 24 of the longest emoji.
-- **Serve looks four twirls ahead** for the par. If there's no finish that short, it says so and serves nothing. Cancel, an edit or leaving stops the search.
+- **Serve looks four twirls ahead** for the par. If there's no finish that short, it says so and serves nothing. Cancel, an edit or leaving stops the search. On a plate that's covered in noodles, it took up to 8 seconds.
 
 ## My dishes, and links
 
 - A dish that's served joins My dishes, oldest first. It plays like any other, and isn't scored. Dishes may share a name, but never a meal or a score.
 - **If the menu already has that name with that very plate,** that dish is served with its meal, whatever its par, and nothing is added. It's the same plate whichever end a noodle was laid from, and in whatever order the toppings went on.
 - **My dishes holds twelve.** A thirteenth, or one that storage has no room for, is served, and the card says that it isn't kept.
+- A reload checks the par of only the dish on the table, which added under 0.2 seconds for a crowded one of par 4. The others are checked one at a time when the menu opens.
 - A dish can be removed, with its meal, after confirming. If it's on the table it can still be played, unkept.
 - **Copy link** works on any dish, and shows the link if the browser won't copy it. A link has at most 2,000 characters, of which 300 are left for the page's own address. It holds the name and the plate and nothing else, so the par is found again when it's opened.
 - **Opening a link** serves its dish by the rules above, once, and never replaces the latest special. If it's unreadable, or its dish is neither on the menu nor one that the kitchen would serve, the page says so and nothing changes.
@@ -92,6 +93,13 @@ What's kept:
 - An unfinished meal, even a spoiled one, reads back as it was written. Text that can't be read, twirls that couldn't have been played and a finished meal all give the fresh plate. Storing the text, and fetching the right dish's, is only tested.
 - A special that's read back has the noodles, toppings and solution that were kept, and its par is still the fewest twirls possible. That an undamaged one is always accepted is only tested.
 
+The kitchen and links:
+
+- **An edit changes the order at no remaining crossing but the one that's swapped.** A swap changes which strand is uppermost there, and moves nothing. A new noodle is uppermost all along its path. Removing a noodle takes just the toppings that it leaves bare.
+- Every draft obeys the kitchen's rules on noodles and toppings, whether it was edited, copied or read, and a plate is accepted as a draft exactly when it obeys them. That a fair edit is never refused, and the reason that's given for the others, is only tested.
+- **A link's code reads back with the name, noodles, flavors, crossings' order and toppings that were sent,** for any plate that obeys the kitchen's rules. That the sixteen and the specials obey them, that the same par is found again, and getting the code into and out of the address, are only tested.
+- **A dish that's made from a draft or a link, or read back from My dishes, can be finished in its par and no fewer,** whatever the text said. That par is at most four, and the search gives up only if there's no finish within four. That an undamaged dish is always accepted is only tested.
+
 What the player is told:
 
 - Once the fork has stopped winding, the remark is a warning exactly when an olive has joined a meatball, or no chain of noodles links the meatballs. No twirls can then finish that plate. A hint or a bare square never raises a warning or hides one. When there's no warning, neither hides the other.
@@ -106,24 +114,27 @@ What the player is told:
 ## What's checked as it runs
 
 - Each noodle and plate is checked when it's made, and refused if it has a jump, level strands or anything else that's ruled out above. It's proved that only those are refused, and that play can't lead to one.
-- The chef plays each special's solution through, and starts again if that doesn't end in a mouthful. A kept special is played through and solved again when it's read.
+- The chef plays each special's solution through, and starts again if that doesn't end in a mouthful. A kept special is played through and solved again when it's read, and so is each of My dishes.
+- The kitchen's rules are checked on the whole plate at every edit.
 
 ## What's only tested
 
 - **The menu's pars.** Each dish's solution is played, and the proved solver finds none shorter. A second model of the game, which shares no code with the rules, gets the same par for all sixteen by trying every twirl.
 - That the chef comes up with a special, and that it has what the page orders, on twelve seeds.
-- Which squares make up the plate, and that noodles cross in pairs and at right angles.
+- Which squares make up the plate, and that the menu's and the chef's noodles cross in pairs and at right angles.
 - **The order of strands in the picture.** Page tests read the pixel at each crossing that no topping hides, on every dish before each twirl of its solution. They also read one dish's crossings while the fork winds, and follow one strand's tip across another. At the crossings that toppings do hide along those solutions, they read the hoop, in windows 1280 and 390 wide.
 - **The preview.** Its routes are compared with the twirl for every square of every dish: as served, along its solution, and while it's eaten at random. Its pixels are read on one dish for the routes, one for the toppings that would leave, and two for the clashes.
 - **What the browser keeps.** Page tests try reloads, new tabs, damage and full storage. Two tabs also play, undo, start over and reload at random, and are compared with a plain model, scores and all.
+- **The kitchen.** Edits at random are compared with a plain model that has no heights. Page tests lay and serve a dish by mouse, by finger and by keys, and try Undo, the refusals and stopping a search.
+- **My dishes and links:** the rules for names, which plates count as the same, that dishes share no meal or score, the limit of twelve, removal, two tabs, a link's length, and links that are cut off or altered. The times above were measured by hand.
 - The page around the rules: that it passes them the right plate and shows their answers, the wording of its sentences, Undo, the controls, the layout, the labels, and the rest of the picture. Page tests play every dish, and read back the figures and some of the canvas's pixels.
 
 The sound switch is tested, but nobody has listened to the sounds.
 
 ## The code
 
-- site/src/rules has the game, the solver, the chef, the menu, and the kept forms of a meal (leftovers) and a special (chalkboard), with no vars or views. The solver's and the chef's lemmas are in its proofs folder.
+- site/src/rules has the game, the solver, the chef, the menu, the kitchen's draft, and the kept forms of a meal (leftovers), a special (chalkboard), a draft or a link (postcard) and one of My dishes (homemade), with no vars or views. The longer lemmas are in its proofs folder.
 - site/src/picture paints a scene on the canvas, and has no vars either.
-- The rest of site/src has the page's state (game, pantry, aim, hint and sound) and its views.
+- The rest of site/src has the page's state (game, pantry, kitchen, shelf, sharing, aim, hint and sound) and its views.
 
-It uses Stet's look, icons, dialog, shortcuts and undo. It leaves out widgets/menus, since the menu here is a gallery of pictures and not a dropdown, and extra/data_table, since the noodles' lengths are a small bar chart with nothing to sort or select. It leaves out toasts and tooltips too, since a message has to stay for as long as it's true, and every button has a label.
+It uses Stet's look, icons, dialog, shortcuts, toasts and undo. It leaves out widgets/menus, since the menu here is a gallery of pictures and not a dropdown, and extra/data_table, since the noodles' lengths are a small bar chart with nothing to sort or select. It leaves out tooltips too, since every button has a label. Only a copied link gets a toast, since the other messages have to stay for as long as they're true.
