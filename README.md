@@ -11,6 +11,10 @@ Point at a square to see what a twirl would do, and click to make it. With a fin
 
 The page is written in Stet, whose pages are experimental. It has only been tried in Chromium.
 
+## A question for the owner
+
+**Should a noodle that's picked up come down on top at the crossings that it already had?** Its ticket says that it "goes down on top", but the kitchen must never change the order at a remaining crossing except by Swap. That rule was kept. So it goes on top at each new crossing, and stays under wherever it was under before.
+
 ## How the brief was read
 
 [SPEC.md](SPEC.md) leaves these open.
@@ -34,13 +38,16 @@ The menu opens it. A draft starts from an empty plate with no name, or from a co
 - **A topping** is alone in a square with a noodle, even a crossing. Removing a noodle removes the toppings that it leaves on bare squares. At a crossing, it's the upper noodle that's removed.
 - An edit that breaks these rules is refused, with its reason. Editing touches no dish or meal.
 - **To lay a noodle,** press its squares in turn, and the last one again. A press further along a row or column takes in the squares between. Or drag along it and let go. Choosing another tool or Serve finishes it too, and Escape or leaving drops it. The keys 1 to 6 choose the tools.
-- **Undo** takes back each edit, even starting a new draft, until you leave or reload. A whole noodle is one edit, and so is a spell of typing. While a noodle is being laid, Undo takes back its last square.
+- **To pick a noodle up again,** press either end or drag from there, with the Noodle tool and nothing being laid. It's then the noodle being laid, up to that end, and is finished by the same rules, even on a plate of five. The picture shows only where it now runs. A press on its middle is refused.
+- **Until it's finished, the draft is as it was.** Whatever would drop a new noodle puts it back, and so does taking back all its squares. If it's finished along the same squares in the same order, that's no edit, and nothing is stored.
+- **Once it's finished,** every noodle has the flavor that it had, and only the toppings on bare squares are removed. It's on top at its new crossings. One that it had before keeps its order, even if that square was taken back and laid again.
+- **Undo** takes back each edit, even starting a new draft, until you leave or reload. A whole noodle is one edit, and so is a whole change to one, or a spell of typing. While a noodle is being laid, Undo takes back its last square, old or new.
 - **A dish needs two meatballs, and a name of 1 to 24 characters** once trimmed. A letter with its accents counts as one, and so does an emoji. So that it fits a link, a name also has at most 840 bytes, which is 24 of the longest emoji.
 - **Serve looks four twirls ahead** for the par. If there's no finish that short, it says so and serves nothing. Cancel, an edit or leaving stops the search. On a plate that's covered in noodles, it took up to 8 seconds.
 
 ## My dishes, and links
 
-- A dish that's served joins My dishes, oldest first. It plays like any other, and isn't scored. Dishes may share a name, but never a meal or a score.
+- A dish that's served joins My dishes, oldest first. It plays like any other, and isn't scored. Its note says to press a noodle to twirl it and to keep the olives out, for a friend who has never played. Dishes may share a name, but never a meal or a score.
 - **If the menu already has that name with that very plate,** that dish is served with its meal, whatever its par, and nothing is added. It's the same plate whichever end a noodle was laid from, and in whatever order the toppings went on.
 - **My dishes holds twelve.** A thirteenth, or one that storage has no room for, is served, and the card says that it isn't kept.
 - A reload checks the par of only the dish on the table, which added under 0.2 seconds for a crowded one of par 4. The others are checked one at a time when the menu opens.
