@@ -160,15 +160,105 @@ pub fn Draft.with_noodle(self, path: [Square]) -> Draft fails Refusal {
   @holding(@plate.noodles + [noodle], @plate.toppings)
 }
 
+// Which noodle has an end in this square. Noodles never meet at an end, so no other is there.
+fn Draft.noodle_ending_at(self, square: Square) -> Int? {
+  claim match result {
+    some(index) => 0 <= index < @plate.noodles.size and ends_at(@plate.noodles[index], square)
+    none => every noodle in @plate.noodles { not ends_at(noodle, square) }
+  }
+
+  @plate.noodles.find_where(
+    it => it.position_of(square) is some(at) and (at == 0 or at == it.pieces.size - 1)
+  )
+}
+
+spec fn ends_at(noodle: Noodle, square: Square) -> Bool {
+  noodle.path().first() == square or noodle.path().last() == square
+}
+
+// Lays one of the noodles along another path. It keeps its place among them, and so its flavor.
+fn Draft.relaid(self, index: Int, path: [Square]) -> Draft fails Refusal {
+  require 0 <= index < @plate.noodles.size
+  spec was = @plate.noodles[index]
+  claim if path == was.path() or path == was.path().reversed() {
+    succeeds and result == self
+  } else if succeeds {
+    result.plate.noodles[index].path() == path
+  }
+
+  claim if succeeds {
+    result.name == @name
+      and result.plate.noodles.size == @plate.noodles.size
+      and every other, noodle in @plate.noodles {
+        other == index or result.plate.noodles[other] == noodle
+      }
+  }
+
+  claim if succeeds {
+    result.plate.toppings == @plate.toppings.filter(it => result.plate.has_noodle(it.square))
+  }
+
+  // No topping is lost while its square still has a noodle.
+  claim if succeeds {
+    every topping in @plate.toppings {
+      if result.plate.has_noodle(topping.square) { result.plate.toppings.has(topping) }
+    }
+  }
+
+  // It's on top wherever it's new, and only Swap changes the order at a crossing that remains.
+  claim if succeeds {
+    every square in path {
+      was.touches(square) or result.plate.top_noodle(square) == index
+    }
+  }
+
+  claim if succeeds {
+    every square: Square {
+      if was.touches(square) == result.plate.noodles[index].touches(square) {
+        keeps_order(@plate.noodles, result.plate.noodles, square)
+      }
+    }
+  }
+
+  before = @plate.noodles[index]
+  if path == before.path() or path == before.path().reversed() { return self }
+
+  // It's refused for the same reason as a new noodle would be.
+  _ = @without(index).with_noodle(path)
+  pieces = path.map(square => Piece {
+    square,
+    height: before.height_at(square) else @height_above(square),
+  })
+
+  var noodles = @plate.noodles
+  noodles[index] = Noodle.lay(pieces) else panic("it was just laid as a new noodle")
+  @holding(noodles, toppings_on(noodles, @plate.toppings))
+}
+
+// Which noodle has been picked up, if `path` is being laid. A new noodle can't begin on another, so
+// a path that begins at a noodle's end is that noodle, which stays in the draft until it's
+// finished.
+pub fn Draft.held(self, path: [Square]) -> Int? { @noodle_ending_at(try path.first()) }
+
+// Finishes the noodle that's being laid, whether it's new or was picked up.
+pub fn Draft.with_path(self, path: [Square]) -> Draft fails Refusal {
+  if @held(path) is some(index) { @relaid(index, path) } else { @with_noodle(path) }
+}
+
 // Leads a noodle that's being laid along a row or a column to `target`. It may still be too short,
-// or be halfway through a crossing.
+// or be halfway through a crossing. If none is being laid, it picks up any that ends there.
 pub fn Draft.lead(self, path: [Square], target: Square) -> List<Square> fails Refusal {
+  if path.is_empty() and @noodle_ending_at(target) is some(index) {
+    whole = @plate.noodles[index].path()
+    return if whole.last() == target { whole } else { whole.reversed() }
+  }
+
   var longer: List<Square> = path
   while longer.last() != target {
     longer.push(if longer.last() is some(tip) { step_toward(tip, target) } else { target })
   }
 
-  _ = @with_noodle(longer) catch reason {
+  _ = @with_path(longer) catch reason {
     is_midway = reason == :bad_meeting(target) and longer.size > 1
     if reason != :too_short and not is_midway { fail reason }
   }
@@ -192,9 +282,16 @@ pub fn Draft.without_noodle(self, square: Square) -> Draft fails Refusal {
       and result.plate.toppings == @plate.toppings.filter(it => result.plate.has_noodle(it.square))
   }
 
-  top = @plate.top_noodle(square) else fail Refusal.no_noodle(square)
-  rest = @plate.noodles[..top] + @plate.noodles[top + 1..]
-  @holding(rest, @plate.toppings.filter(it => rest.any(noodle => noodle.touches(it.square))))
+  @without(@plate.top_noodle(square) else fail Refusal.no_noodle(square))
+}
+
+fn Draft.without(self, index: Int) -> Draft fails Refusal {
+  rest = @plate.noodles[..index] + @plate.noodles[index + 1..]
+  @holding(rest, toppings_on(rest, @plate.toppings))
+}
+
+fn toppings_on(noodles: [Noodle], toppings: [Topping]) -> List<Topping> {
+  toppings.filter(it => noodles.any(noodle => noodle.touches(it.square)))
 }
 
 pub fn Draft.swapped(self, square: Square) -> Draft fails Refusal {

@@ -44,6 +44,57 @@ test "there's no sixth noodle, seventh meatball or eighth olive" {
   expect full.with_topping(Topping { kind, square: at("A5") }) fails Refusal.too_many(_)
 }
 
+test "a noodle that's laid again is on top at a new crossing, and as it was at an old one" {
+  longer = crossroads().relaid(0, squares("I5 H5 G5 F5 E5 D5 C5 B5 A5 A4 A3 B3 C3 D3 E3 F3")).plate
+  expect longer.top_noodle(at("E3")) == 0 and longer.top_noodle(at("E5")) == 1
+}
+
+test "a noodle that's laid again takes only the toppings that it leaves bare" {
+  topped = crossroads().with_topping(Topping { kind: :olive, square: at("E5") })
+  expect places(topped.relaid(1, squares("E1 E2")).plate) == "B5 G5 E5"
+}
+
+test "the same squares are no change from either end, but they are by another route" {
+  draft = Draft.empty().with_noodle(squares("C3 D3 D4 C4"))
+  expect draft.relaid(0, squares(each("C3 D3 D4 C4", "C4 D4 D3 C3"))) == draft
+  expect draft.relaid(0, squares("C3 C4 D4 D3")).plate.noodles[0].path() == squares("C3 C4 D4 D3")
+}
+
+test "either end of any noodle on the menu picks it up, and no other square of it does" {
+  for dish in dishes {
+    draft = Draft("", dish.puzzle.plate)
+    for index, noodle in draft.plate.noodles {
+      for path in [noodle.path(), noodle.path().reversed()] {
+        expect draft.lead([], path[path.size - 1]) == path and draft.held(path) == index
+        expect draft.with_path(path) == draft
+      }
+
+      for piece in noodle.pieces[1..noodle.pieces.size - 1] {
+        expect draft.lead([], piece.square) fails _
+      }
+    }
+  }
+}
+
+// Returns the reason if it's refused.
+fn try_lead(draft: Draft, path: [Square], target: Square) -> Text {
+  "{(draft.lead(path, target) catch reason { return "{reason}" }).map(it => it.name()).join(" ")}"
+}
+
+test "a noodle that's picked up is led by the same rules as a new one" {
+  set_time_limit(2m)
+  draft = Draft("", dishes[each(0, 3, 15)].puzzle.plate)
+  for noodle in draft.plate.noodles {
+    whole = noodle.path().reversed()
+    rest = draft.without_noodle(whole[0])
+    for size in [1, whole.size / 2, whole.size] {
+      for target in all_squares {
+        expect try_lead(draft, whole[..size], target) == try_lead(rest, whole[..size], target)
+      }
+    }
+  }
+}
+
 test "every dish on the menu can be copied" {
   for dish in dishes {
     expect Draft(dish.name, dish.puzzle.plate).plate == dish.puzzle.plate
@@ -65,21 +116,46 @@ fn model_of(plate: Plate) -> Model {
   }
 }
 
-type Edit = lay(List<Square>) | lift(Square) | swap(Square) | add(Topping) | pick(Square)
+type Edit =
+  | lay(List<Square>)
+  | relay(Int, List<Square>)
+  | lift(Square)
+  | swap(Square)
+  | add(Topping)
+  | pick(Square)
+
+fn can_lie_together(paths: [List<Square>]) -> Bool {
+  var noodles = List<Noodle>()
+  for height, path in paths {
+    if path.size < 2 { return false }
+    noodles.push(Noodle.lay(path.map(square => Piece { square, height })) else return false)
+  }
+
+  has_clear_crossings(noodles)
+}
 
 // Returns false if the edit is refused.
 fn Model.apply(edit self, change: Edit) -> Bool {
   match change {
     :lay(path) => {
-      if @paths.size == 5 or path.size < 2 { return false }
-      var noodles = List<Noodle>()
-      for height, laid in @paths + [path] {
-        noodles.push(Noodle.lay(laid.map(square => Piece { square, height })) else return false)
-      }
-
-      if not has_clear_crossings(noodles) { return false }
+      if @paths.size == 5 or not can_lie_together(@paths + [path]) { return false }
       for square in path { @stacks.get_or_insert(square, []).push(@paths.size) }
       @paths.push(path)
+    }
+    :relay(noodle, path) => {
+      was = @paths[noodle]
+      if path.reversed() == was { return true }
+      if not can_lie_together(@paths[..noodle] + [path] + @paths[noodle + 1..]) { return false }
+      for square in was.filter(it => not path.has(it)) {
+        @stacks[square] = @stacks[square].filter(index => index != noodle)
+      }
+
+      for square in path.filter(it => not was.has(it)) {
+        @stacks.get_or_insert(square, []).push(noodle)
+      }
+
+      @paths[noodle] = path
+      @toppings = @toppings.filter(it => not @stacks[it.square].is_empty())
     }
     :lift(square) => {
       top = @stacks[square].last() else return false
@@ -112,6 +188,7 @@ fn Model.apply(edit self, change: Edit) -> Bool {
 fn edited(draft: Draft, change: Edit) -> Draft fails Refusal {
   match change {
     :lay(path) => draft.with_noodle(path)
+    :relay(noodle, path) => draft.relaid(noodle, path)
     :lift(square) => draft.without_noodle(square)
     :swap(square) => draft.swapped(square)
     :add(topping) => draft.with_topping(topping)
@@ -119,14 +196,26 @@ fn edited(draft: Draft, change: Edit) -> Draft fails Refusal {
   }
 }
 
-fn random_edit(edit rng: random.Rng) -> Edit {
-  square = all_squares[rng.below(all_squares.size)]
-  var path: List<Square> = [square], heading = Direction.all[rng.below(4)]
+fn wander(edit rng: random.Rng, start: [Square]) -> List<Square> {
+  var path: List<Square> = start, heading = Direction.all[rng.below(4)]
   for _ in 0..rng.below(9) {
     path.push(path[path.size - 1].step(heading))
     if rng.chance(0.2) { heading = Direction.all[rng.below(4)] }
   }
 
+  path
+}
+
+// Takes back some of a noodle's squares, from either end, and adds others.
+fn random_relay(edit rng: random.Rng, paths: [List<Square>]) -> Edit {
+  noodle = rng.below(paths.size)
+  held = if rng.chance(0.5) { paths[noodle] } else { paths[noodle].reversed() }
+  :relay(noodle, wander(edit rng, held[..held.size - rng.below(min(held.size, 5))]))
+}
+
+fn random_edit(edit rng: random.Rng) -> Edit {
+  square = all_squares[rng.below(all_squares.size)]
+  path = wander(edit rng, [square])
   match rng.below(40) {
     0 => :lift(square)
     1..=3 => :pick(square)
@@ -141,8 +230,13 @@ test "edits at random agree with a plain model" {
   seed = each(0..dishes.size)
   var rng = random.new(seed), draft = Draft("", dishes[seed].puzzle.plate)
   var model = model_of(draft.plate)
-  for _ in 0..400 {
-    change = random_edit(edit rng)
+  for step in 0..800 {
+    change = if step % 2 == 1 and not model.paths.is_empty() {
+      random_relay(edit rng, model.paths)
+    } else {
+      random_edit(edit rng)
+    }
+
     if model.apply(change) {
       draft = edited(draft, change)
       expect model_of(draft.plate) == model
