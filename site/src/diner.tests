@@ -40,6 +40,32 @@ pub fn twirl(tab: BrowserTab, names: Str) {
   }
 }
 
+pub fn touch(tab: BrowserTab, from: Str, to: Str) {
+  tab.finger_down(css("#plate"), pixel_of(tab, from).0, pixel_of(tab, from).1)
+  if to != from {
+    tab.finger_move(css("#plate"), pixel_of(tab, to).0, pixel_of(tab, to).1)
+  }
+
+  tab.finger_up()
+  wait(a_moment)
+}
+
+// Presses the arrows that these letters stand for, and Enter after each word.
+pub fn walk(tab: BrowserTab, route: Str) {
+  for word in route.words() {
+    for letter in word.chars {
+      tab.press(match letter {
+        'U' => "up"
+        'D' => "down"
+        'L' => "left"
+        else => "right"
+      })
+    }
+
+    tab.press("enter")
+  }
+}
+
 pub fn choose(tab: BrowserTab, dish: Str) {
   tab.click("Menu")
   tab.click(css(".choice strong", text: dish))

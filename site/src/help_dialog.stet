@@ -45,6 +45,9 @@ pub view HelpDialog(on.close) {
       <li>
         "A noodle never meets itself, and two meet only where both pass straight through. A new one goes on top, and Swap changes that."
       </li>
+      <li>
+        "To pick a noodle up again, press either end or drag from there. Add squares, or take them back with Undo, and finish it as usual. Its old crossings keep their order, and toppings that it leaves bare are removed. Drop noodle puts it back as it was."
+      </li>
       <li>"Each topping needs a square to itself, with a noodle in it."</li>
       <li>
         "Serve needs a name, two meatballs, and a finish within {highest_par} twirls. The dish then joins My dishes on the menu."

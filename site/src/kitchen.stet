@@ -9,7 +9,7 @@ import ./rules/square { Square }
 import ./serving { serve_draft }
 
 pub table Tool   | label: Str       | advice: Str {
-  noodle         | "Noodle"         | "Drag to lay a noodle, or press its squares in turn."
+  noodle         | "Noodle"         | "Drag to lay a noodle, or press its squares in turn. Start at a noodle's end to pick it up again."
   swap           | "Swap"           | "Press a crossing to put the other strand on top."
   meatball       | "Meatball"       | "Press a square that has a noodle to put a meatball there."
   olive          | "Olive"          | "Press a square that has a noodle to put an olive there."
@@ -24,7 +24,7 @@ pub var draft = Draft.empty()
 pub var tool = Tool.noodle
 pub var refusal: Refusal? = none
 
-// The squares of the noodle that's being laid, which isn't in the draft yet.
+// The squares of the noodle that's being laid, which don't change the draft until it's finished.
 pub var path = List<Square>()
 
 // Whether the draft couldn't be kept.
@@ -116,10 +116,14 @@ pub fn set_path(squares: [Square]) {
 pub fn finish_noodle() {
   @refusal = none
   if not @is_laying { return }
-  _ = change_to(@draft.with_noodle(@path)) catch reason {
+  next = @draft.with_path(@path) catch reason {
     @refusal = reason
     if reason == :too_short { @path = [] }
+    return
   }
+
+  // Storing a draft that hasn't changed would lose another tab's edit.
+  if next == @draft { set_path([]) } else { change_to(next) }
 }
 
 pub fn start_empty() { change_to(Draft.empty()) }

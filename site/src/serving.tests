@@ -1,6 +1,6 @@
 import test_tabs { BrowserTab, css, open_blank_tab, wait }
 import ./cook { apply, copy_dish, enter_kitchen, kept_dishes, lay_crossroads, serve }
-import ./diner { a_moment, choose, pixel_of, seen, sit_down, text_of, twirl }
+import ./diner { a_moment, choose, seen, sit_down, text_of, touch, twirl, walk }
 
 with test_tabs
 
@@ -20,16 +20,6 @@ test "Crossroads is laid, served and finished by mouse" {
   expect seen(tab) == "Crossroads | 1 | B5, E5"
   twirl(tab, "F5")
   expect_three_stars_and_no_score(tab)
-}
-
-fn touch(tab: BrowserTab, from: Str, to: Str) {
-  tab.finger_down(css("#plate"), pixel_of(tab, from).0, pixel_of(tab, from).1)
-  if to != from {
-    tab.finger_move(css("#plate"), pixel_of(tab, to).0, pixel_of(tab, to).1)
-  }
-
-  tab.finger_up()
-  wait(a_moment)
 }
 
 test "Crossroads is laid, served and finished by finger, in a window 390 wide" {
@@ -62,22 +52,6 @@ fn tab_to(tab: BrowserTab, target: Str) {
   }
 
   panic("Tab doesn't get there")
-}
-
-// Presses the arrows that these letters stand for, and Enter after each word.
-fn walk(tab: BrowserTab, route: Str) {
-  for word in route.words() {
-    for letter in word.chars {
-      tab.press(match letter {
-        'U' => "up"
-        'D' => "down"
-        'L' => "left"
-        else => "right"
-      })
-    }
-
-    tab.press("enter")
-  }
 }
 
 test "Crossroads is laid, served and finished by keys alone" {

@@ -18,7 +18,12 @@ live scene = Scene {
 
 // While the kitchen is open, its draft takes the place of the scene.
 live sketch: Sketch? = if kitchen.is_open {
-  Sketch { plate: kitchen.draft.plate, path: kitchen.path, aim: aim.square }
+  Sketch {
+    plate: kitchen.draft.plate_under(kitchen.path),
+    path: kitchen.path,
+    held: kitchen.draft.held(kitchen.path),
+    aim: aim.square,
+  }
 } else {
   none
 }

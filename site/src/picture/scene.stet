@@ -69,10 +69,18 @@ pub fn draw_scene(pen: Pen, scene: Scene) {
 
 pub fn draw_thumbnail(pen: Pen, plate: Plate) {
   layout = Layout.at_rest(plate, plate)
+  draw_untopped(pen, layout)
+  draw_riders(pen, layout)
+}
+
+pub fn draw_untopped(pen: Pen, layout: Layout) {
   start_picture(pen)
   draw_crockery(pen)
   draw_labels(pen)
   draw_noodles(pen, layout)
+}
+
+pub fn draw_riders(pen: Pen, layout: Layout) {
   draw_toppings(pen, layout, :olive)
   draw_toppings(pen, layout, :meatball)
   draw_hoops(pen, layout)

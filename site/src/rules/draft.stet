@@ -240,6 +240,15 @@ fn Draft.relaid(self, index: Int, path: [Square]) -> Draft fails Refusal {
 // finished.
 pub fn Draft.held(self, path: [Square]) -> Int? { @noodle_ending_at(try path.first()) }
 
+// What lies on the plate while `path` is being laid. A noodle that's held leaves an empty one in
+// its place, so that the others keep their flavors.
+pub fn Draft.plate_under(self, path: [Square]) -> Plate {
+  index = @held(path) else return @plate
+  var noodles = @plate.noodles
+  noodles[index] = Noodle.lay([]) else panic("an empty noodle has no faults")
+  Plate.serve(noodles, @plate.toppings) else panic("lifting a noodle leaves no two strands level")
+}
+
 // Finishes the noodle that's being laid, whether it's new or was picked up.
 pub fn Draft.with_path(self, path: [Square]) -> Draft fails Refusal {
   if @held(path) is some(index) { @relaid(index, path) } else { @with_noodle(path) }

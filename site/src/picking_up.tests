@@ -1,0 +1,117 @@
+// Picking a noodle up again by its end.
+import test_tabs { BrowserTab, css, open_blank_tab }
+import ./cook { apply, copy_dish, drag_along, enter_kitchen, lay_crossroads, layers }
+import ./diner {
+  choose, click_square, egg, meatball, olive, plate_label, shows, sit_down, text_of, tomato, touch,
+  walk,
+}
+import ./rules/kitchen { crossroads }
+import ./rules/postcard { Postcard }
+
+with test_tabs
+
+const topped = "The plate. Meatballs: B5, G5. Olives: E8."
+
+// Opens the kitchen on the draft of Crossroads, with nothing to undo.
+fn at_crossroads(take tab: BrowserTab) -> BrowserTab {
+  tab.store(:local, "draft", Postcard("Crossroads", crossroads().plate).code())
+  enter_kitchen(tab)
+  tab
+}
+
+// Presses each square, and Undo for each "z".
+fn press(tab: BrowserTab, steps: Str) {
+  for step in steps.words() {
+    if step == "z" { tab.click("Undo") } else { click_square(tab, step) }
+  }
+}
+
+// Each noodle's flavor and length.
+fn noodles(tab: BrowserTab) -> Text {
+  tab.texts(css(".lengths li > :is(:first-child, .sum)"))
+    .map(it => "{it.cut_text(" +").0}")
+    .join(" ")
+}
+
+fn expect_tomato_to_g9(tab: BrowserTab) {
+  expect noodles(tab) == "Egg 9 Tomato 11" and plate_label(tab) == topped
+  expect layers(tab, "G9") == "Tomato noodle" and shows(tab, "F9", tomato)
+  tab.click("Undo")
+  expect noodles(tab) == "Egg 9 Tomato 9" and plate_label(tab) == topped and tab.is_disabled("Undo")
+}
+
+test "a noodle is lengthened by presses, a drag or keys, in one edit" {
+  set_time_limit(2m)
+  tab = at_crossroads(sit_down())
+  press(tab, "E9 G9 G9")
+  expect_tomato_to_g9(tab)
+  drag_along(tab, "E9 G9")
+  expect_tomato_to_g9(tab)
+
+  tab.reload()
+  enter_kitchen(tab)
+  walk(tab, "DDDDD RR")
+  tab.press("enter")
+  expect_tomato_to_g9(tab)
+}
+
+test "a noodle is lengthened by a finger's drag, in a window 390 wide" {
+  set_time_limit(2m)
+  tab = open_blank_tab()
+  tab.add_touch_screen()
+  tab.resize(390, 800)
+  tab.visit("/")
+  _ = at_crossroads(tab)
+  touch(tab, "E9", "G9")
+  expect_tomato_to_g9(tab)
+}
+
+test "a noodle that's shortened loses a topping only if it's bare in the end" {
+  set_time_limit(2m)
+  tab = at_crossroads(sit_down())
+  press(tab, "E9")
+  expect shows(tab, "E9", tomato) and shows(tab, "E8", olive)
+  press(tab, "z z")
+  expect not shows(tab, "E9", tomato) and shows(tab, "E7", tomato) and shows(tab, "E8", olive)
+  press(tab, "E7")
+  expect noodles(tab) == "Egg 9 Tomato 7" and plate_label(tab).ends_with("Olives: none.")
+  press(tab, "z")
+  expect noodles(tab) == "Egg 9 Tomato 9" and plate_label(tab) == topped
+
+  press(tab, "E9 z z E8 G8 G8")
+  expect noodles(tab) == "Egg 9 Tomato 10" and plate_label(tab) == topped
+  expect layers(tab, "E9") == "bare plate" and layers(tab, "E8") == "olive over Tomato noodle"
+}
+
+test "the oldest noodle keeps its flavor, and stays under where it was, however it gets there" {
+  set_time_limit(2m)
+  tab = at_crossroads(sit_down())
+  press(tab, each("A5 A3 G3", "A5 z z z z z z A5 A3 G3"))
+  expect shows(tab, "B3", egg) and shows(tab, "E2", tomato) and shows(tab, "B5", meatball)
+  press(tab, "G3")
+  expect noodles(tab) == "Egg 17 Tomato 9" and plate_label(tab) == topped
+  expect layers(tab, "E3") == "Egg noodle over Tomato noodle" and shows(tab, "E3", egg)
+  expect layers(tab, "E5") == "Tomato noodle over Egg noodle" and shows(tab, "E5", tomato)
+}
+
+test "a noodle can be picked up on a plate of five, but there's still no sixth" {
+  set_time_limit(2m)
+  tab = sit_down()
+  enter_kitchen(tab)
+  press(tab, "C2 E2 E2 C3 E3 E3 C4 E4 E4 C5 E5 E5 C6 E6 E6 C2 B2 B2")
+  expect noodles(tab) == "Egg 4 Tomato 3 Beet 3 Squid ink 3 Spinach 3"
+  expect text_of(tab, "#stock").starts_with("You've used 5 of 5 noodles")
+  press(tab, "G7")
+  expect text_of(tab, "#remark.trouble") == "A plate has at most 5 noodles."
+}
+
+test "the tool's advice and How to play mention it" {
+  tab = sit_down()
+  enter_kitchen(tab)
+  expect text_of(tab, "#remark").ends_with("Start at a noodle's end to pick it up again.")
+  tab.click("How to play")
+  expect tab.has_text(
+    css("dialog"),
+    "To pick a noodle up again, press either end or drag from there.",
+  )
+}
