@@ -1,9 +1,9 @@
 // Picking a noodle up again by its end.
 import test_tabs { BrowserTab, css, open_blank_tab }
-import ./cook { apply, copy_dish, drag_along, enter_kitchen, lay_crossroads, layers }
+import ./cook { apply, copy_dish, drag_along, enter_kitchen, layers, my_dishes, serve }
 import ./diner {
-  choose, click_square, egg, meatball, olive, plate_label, shows, sit_down, text_of, tomato, touch,
-  walk,
+  choose, click_square, egg, meatball, olive, plate_label, point, seen, shows, sit_down, text_of,
+  tomato, touch, twirl, walk,
 }
 import ./rules/kitchen { crossroads }
 import ./rules/postcard { Postcard }
@@ -103,6 +103,116 @@ test "a noodle can be picked up on a plate of five, but there's still no sixth" 
   expect text_of(tab, "#stock").starts_with("You've used 5 of 5 noodles")
   press(tab, "G7")
   expect text_of(tab, "#remark.trouble") == "A plate has at most 5 noodles."
+}
+
+fn expect_put_back(tab: BrowserTab) {
+  expect noodles(tab) == "Egg 9 Tomato 9" and plate_label(tab) == topped and tab.is_disabled("Undo")
+  expect layers(tab, "E9") == "Tomato noodle" and layers(tab, "G9") == "bare plate"
+  expect tab.stored(:local, "draft") == Postcard("Crossroads", crossroads().plate).code()
+}
+
+test "a noodle that would end on another is still held, and one that's too short is put back" {
+  set_time_limit(2m)
+  tab = at_crossroads(sit_down())
+  press(tab, "E9 z z z z E5")
+  expect text_of(tab, "#remark.trouble").starts_with("Noodles can only meet at E5")
+  expect not tab.is_disabled("Drop noodle") and layers(tab, "E7") == "bare plate"
+  tab.press("escape")
+  expect_put_back(tab)
+
+  press(tab, "E9 {"z ".repeat(8)} E1")
+  expect text_of(tab, "#remark.trouble") == "A noodle needs two squares or more."
+  expect_put_back(tab)
+
+  press(tab, "E7")
+  expect text_of(tab, "#remark.trouble").starts_with("Noodles can only meet at E7")
+  expect_put_back(tab)
+}
+
+test "whatever would drop a new noodle puts back one that's held" {
+  set_time_limit(3m)
+  tab = at_crossroads(sit_down())
+  for way in [
+    "Drop noodle", "Undo", "Swap", "Empty plate", "Copy table's dish", "leave", "reload",
+  ] {
+    press(tab, "E9 G9")
+    expect layers(tab, "E9") == "bare plate"
+    match way {
+      "Undo" => press(tab, "z ".repeat(11))
+      // A tool can't finish it there.
+      "Swap" => {
+        press(tab, "G5")
+        tab.click(way)
+        tab.click("Noodle")
+      }
+      "Empty plate" | "Copy table's dish" => {
+        tab.click(way)
+        tab.click("Undo")
+      }
+      "leave" | "reload" => {
+        if way == "leave" { tab.click("Leave the kitchen") } else { tab.reload() }
+        enter_kitchen(tab)
+      }
+      else => tab.click(way)
+    }
+
+    expect_put_back(tab)
+  }
+}
+
+test "a drag from an end that's interrupted or refused puts the noodle back" {
+  set_time_limit(2m)
+  tab = at_crossroads(sit_down())
+  for squares in ["E9 E8", "E9 G9 G5"] {
+    drag_along(tab, squares)
+    expect tab.count(css(".trouble")) == 1
+    expect_put_back(tab)
+  }
+
+  point(tab, "E9")
+  tab.pointer_down()
+  point(tab, "G9")
+  expect shows(tab, "F9", tomato)
+  tab.press("escape")
+  tab.pointer_up()
+  expect_put_back(tab)
+}
+
+test "the same squares are no edit, so another tab's later one is still kept" {
+  set_time_limit(2m)
+  (tab, other) = (at_crossroads(sit_down()), at_crossroads(sit_down()))
+  press(tab, "A5 z z z z z z")
+  other.type("Name", "Junction")
+  press(tab, "A5 A5")
+  expect tab.is_disabled("Undo") and layers(tab, "E5") == "Tomato noodle over Egg noodle"
+  expect tab.stored(:local, "draft") == Postcard("Junction", crossroads().plate).code()
+}
+
+test "a noodle that's put down as it was gives the same dish, with its meal" {
+  set_time_limit(2m)
+  tab = at_crossroads(sit_down())
+  serve(tab)
+  twirl(tab, "B5")
+  enter_kitchen(tab)
+  press(tab, "E1 E1")
+  expect tab.is_disabled("Undo")
+  serve(tab)
+  expect seen(tab) == "Crossroads | 1 | B5, E5" and my_dishes(tab) == "Crossroads | Par 2"
+}
+
+test "another tool finishes a copy's shortened noodle, and the menu's own dish stays whole" {
+  set_time_limit(2m)
+  tab = sit_down()
+  copy_dish(tab, "Hold the Olives")
+  press(tab, "B8 z z z")
+  tab.click("Meatball")
+  expect noodles(tab) == "Egg 28" and plate_label(tab).ends_with("Olives: H4.")
+  serve(tab)
+  twirl(tab, "B4 B5")
+  expect text_of(tab, "#par") == "2" and tab.count(css(".verdict .earned")) == 3
+  tab.click("Menu")
+  tab.click(css(".choices > .choice strong", text: "Hold the Olives"))
+  expect noodles(tab) == "Egg 31" and plate_label(tab).ends_with("Olives: H4, D8.")
 }
 
 test "the tool's advice and How to play mention it" {

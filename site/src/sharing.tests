@@ -1,5 +1,5 @@
 import test_tabs { BrowserTab, becomes_true, css, open_tab, wait }
-import ./cook { kept_dishes, lay_crossroads, my_dishes, serve, stock_shelf }
+import ./cook { apply, kept_dishes, lay_crossroads, layers, my_dishes, serve, stock_shelf }
 import ./diner { a_moment, choose, plate_label, seen, sit_down, text_of, twirl }
 import ./rules/kitchen { crossroads }
 import ./rules/menu { dishes }
@@ -44,6 +44,26 @@ test "a link serves its dish without the sender's twirls, and acts once" {
     friend.reload()
     wait(a_moment)
     expect text_of(friend, ".dish h2") == "Tricolore" and friend.address() == "/"
+  }
+}
+
+test "a noodle that was picked up and lengthened plays the same from a link" {
+  set_time_limit(2m)
+  tab = sit_down()
+  lay_crossroads(tab)
+  apply(tab, "Swap", "E5")
+  apply(tab, "Noodle", "A5 A3 G3 G3")
+  apply(tab, "Meatball", "F3")
+  serve(tab)
+  for player in [tab, friend_opens(copy_link(tab))] {
+    expect text_of(player, "#par, .lengths li > :is(:first-child, .sum)")
+      == "3 | Egg | 17 + 0 = 17 | Tomato | 9 + 0 = 9"
+    for name in ["E3", "E5"] {
+      expect layers(player, name) == "Egg noodle over Tomato noodle"
+    }
+
+    twirl(player, "A3 A3 A3")
+    expect player.count(css(".verdict .earned")) == 3
   }
 }
 
