@@ -67,6 +67,17 @@ test "a noodle that was picked up and lengthened plays the same from a link" {
   }
 }
 
+test "a friend on a phone is told how to play, with the whole plate in view" {
+  friend = friend_opens(address_of("Crossroads", crossroads().plate))
+  friend.resize(390, 600)
+  expect friend.is_visible(
+    "Made in a home kitchen. Press a noodle to twirl it, and keep the olives out."
+  )
+  (note, plate) = (friend.bounding_box(css(".dish p")), friend.bounding_box(css("#plate")))
+  expect note.y >= 0.0 and note.y + note.height <= plate.y and plate.y + plate.height <= 600.0
+  expect not friend.overflows_horizontally(css("html"))
+}
+
 test "a name comes through a link just as it was typed" {
   set_time_limit(2m)
   name = "<b>Zoë & 麺</b> #1?"

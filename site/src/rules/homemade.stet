@@ -56,7 +56,7 @@ fn Entree.dish(self, solution: [Square]) -> Dish {
   Dish {
     id: @id(),
     name: @name,
-    note: "Made in a home kitchen.",
+    note: "Made in a home kitchen. Press a noodle to twirl it, and keep the olives out.",
     puzzle: Puzzle { plate: @plate, solution },
   }
 }
