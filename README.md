@@ -38,7 +38,7 @@ The menu opens it. A draft starts from an empty plate with no name, or from a co
 - **A topping** is alone in a square with a noodle, even a crossing. Removing a noodle removes the toppings that it leaves on bare squares. At a crossing, it's the upper noodle that's removed.
 - An edit that breaks these rules is refused, with its reason. Editing touches no dish or meal.
 - **To lay a noodle,** press its squares in turn, and the last one again. A press further along a row or column takes in the squares between. Or drag along it and let go. Choosing another tool or Serve finishes it too, and Escape or leaving drops it. The keys 1 to 6 choose the tools.
-- **To pick a noodle up again,** press either end or drag from there, with the Noodle tool and nothing being laid. It's then the noodle being laid, up to that end, and is finished by the same rules, even on a plate of five. The picture shows only where it now runs. A press on its middle is refused.
+- **To pick a noodle up again,** press either end or drag from there, with the Noodle tool and nothing being laid. It's then the noodle being laid, up to that end, and is finished by the same rules, even on a plate of five. The picture shows only where it now runs, over the other noodles and under the toppings. A press on its middle is refused.
 - **Until it's finished, the draft is as it was.** Whatever would drop a new noodle puts it back, and so does taking back all its squares. If it's finished along the same squares in the same order, that's no edit, and nothing is stored.
 - **Once it's finished,** every noodle has the flavor that it had, and only the toppings on bare squares are removed. It's on top at its new crossings. One that it had before keeps its order, even if that square was taken back and laid again.
 - **Undo** takes back each edit, even starting a new draft, until you leave or reload. A whole noodle is one edit, and so is a whole change to one, or a spell of typing. While a noodle is being laid, Undo takes back its last square, old or new.
@@ -103,6 +103,8 @@ What's kept:
 The kitchen and links:
 
 - **An edit changes the order at no remaining crossing but the one that's swapped.** A swap changes which strand is uppermost there, and moves nothing. A new noodle is uppermost all along its path. Removing a noodle takes just the toppings that it leaves bare.
+- **Changing a noodle leaves every other noodle as it was,** and each keeps its place in the order that gives the flavors. It runs along the squares that it was given, is uppermost in each that's new to it, and keeps its order in the rest. Just the toppings on bare squares are removed, so none is lost while its square has a noodle. Along the same squares, it's never refused and the draft is the same.
+- Either end of a noodle picks up the whole of it, leading from that end. That it's this noodle that's changed when it's finished, and that one that isn't finished leaves the draft as it was, are only tested.
 - Every draft obeys the kitchen's rules on noodles and toppings, whether it was edited, copied or read, and a plate is accepted as a draft exactly when it obeys them. That a fair edit is never refused, and the reason that's given for the others, is only tested.
 - **A link's code reads back with the name, noodles, flavors, crossings' order and toppings that were sent,** for any plate that obeys the kitchen's rules. That the sixteen and the specials obey them, that the same par is found again, and getting the code into and out of the address, are only tested.
 - **A dish that's made from a draft or a link, or read back from My dishes, can be finished in its par and no fewer,** whatever the text said. That par is at most four, and the search gives up only if there's no finish within four. That an undamaged dish is always accepted is only tested.
@@ -132,7 +134,7 @@ What the player is told:
 - **The order of strands in the picture.** Page tests read the pixel at each crossing that no topping hides, on every dish before each twirl of its solution. They also read one dish's crossings while the fork winds, and follow one strand's tip across another. At the crossings that toppings do hide along those solutions, they read the hoop, in windows 1280 and 390 wide.
 - **The preview.** Its routes are compared with the twirl for every square of every dish: as served, along its solution, and while it's eaten at random. Its pixels are read on one dish for the routes, one for the toppings that would leave, and two for the clashes.
 - **What the browser keeps.** Page tests try reloads, new tabs, damage and full storage. Two tabs also play, undo, start over and reload at random, and are compared with a plain model, scores and all.
-- **The kitchen.** Edits at random are compared with a plain model that has no heights. Page tests lay and serve a dish by mouse, by finger and by keys, and try Undo, the refusals and stopping a search.
+- **The kitchen.** Edits at random are compared with a plain model that has no heights. Page tests lay and serve a dish by mouse, by finger and by keys, and try Undo, the refusals and stopping a search. They also pick a noodle up in those three ways, read the picture while it's held, and put it back by each way of dropping it.
 - **My dishes and links:** the rules for names, which plates count as the same, that dishes share no meal or score, the limit of twelve, removal, two tabs, a link's length, and links that are cut off or altered. The times above were measured by hand.
 - The page around the rules: that it passes them the right plate and shows their answers, the wording of its sentences, Undo, the controls, the layout, the labels, and the rest of the picture. Page tests play every dish, and read back the figures and some of the canvas's pixels.
 

@@ -19,7 +19,10 @@ pub fn draw_sketch(pen: Pen, sketch: Sketch) {
   // A noodle that was picked up would hide its own toppings, so it goes under them.
   if sketch.held is some(index) { draw_path(pen, sketch.path, flavor_of(index)) }
   draw_riders(pen, layout)
-  if sketch.held is none { draw_path(pen, sketch.path, flavor_of(sketch.plate.noodles.size)) }
+  if sketch.held is none {
+    draw_path(pen, sketch.path, flavor_of(sketch.plate.noodles.size))
+  }
+
   if sketch.aim is some(square) { draw_aim_outline(pen, square) }
 }
 

@@ -236,8 +236,7 @@ fn Draft.relaid(self, index: Int, path: [Square]) -> Draft fails Refusal {
 }
 
 // Which noodle has been picked up, if `path` is being laid. A new noodle can't begin on another, so
-// a path that begins at a noodle's end is that noodle, which stays in the draft until it's
-// finished.
+// a path that begins at a noodle's end is that noodle. The draft keeps it until it's finished.
 pub fn Draft.held(self, path: [Square]) -> Int? { @noodle_ending_at(try path.first()) }
 
 // What lies on the plate while `path` is being laid. A noodle that's held leaves an empty one in
@@ -257,6 +256,12 @@ pub fn Draft.with_path(self, path: [Square]) -> Draft fails Refusal {
 // Leads a noodle that's being laid along a row or a column to `target`. It may still be too short,
 // or be halfway through a crossing. If none is being laid, it picks up any that ends there.
 pub fn Draft.lead(self, path: [Square], target: Square) -> List<Square> fails Refusal {
+  // Either end picks up the whole noodle, and leads from that end.
+  claim if path.is_empty() and @noodle_ending_at(target) is some(index) {
+    whole = @plate.noodles[index].path()
+    succeeds and result.last() == target and (result == whole or result == whole.reversed())
+  }
+
   if path.is_empty() and @noodle_ending_at(target) is some(index) {
     whole = @plate.noodles[index].path()
     return if whole.last() == target { whole } else { whole.reversed() }
