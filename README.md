@@ -134,7 +134,7 @@ What the player is told:
 - **The order of strands in the picture.** Page tests read the pixel at each crossing that no topping hides, on every dish before each twirl of its solution. They also read one dish's crossings while the fork winds, and follow one strand's tip across another. At the crossings that toppings do hide along those solutions, they read the hoop, in windows 1280 and 390 wide.
 - **The preview.** Its routes are compared with the twirl for every square of every dish: as served, along its solution, and while it's eaten at random. Its pixels are read on one dish for the routes, one for the toppings that would leave, and two for the clashes.
 - **What the browser keeps.** Page tests try reloads, new tabs, damage and full storage. Two tabs also play, undo, start over and reload at random, and are compared with a plain model, scores and all.
-- **The kitchen.** Edits at random are compared with a plain model that has no heights. Page tests lay and serve a dish by mouse, by finger and by keys, and try Undo, the refusals and stopping a search. They also pick a noodle up in those three ways, read the picture while it's held, and put it back by each way of dropping it.
+- **The kitchen.** Edits at random are compared with a plain model that has no heights. Page tests lay and serve a dish by mouse, by finger and by keys, and try Undo, the refusals and stopping a search. They also pick a noodle up in those three ways, read the picture while it's held, and put it back by Drop noodle, Escape, Undo, another tool, a new draft, leaving and a reload.
 - **My dishes and links:** the rules for names, which plates count as the same, that dishes share no meal or score, the limit of twelve, removal, two tabs, a link's length, and links that are cut off or altered. The times above were measured by hand.
 - The page around the rules: that it passes them the right plate and shows their answers, the wording of its sentences, Undo, the controls, the layout, the labels, and the rest of the picture. Page tests play every dish, and read back the figures and some of the canvas's pixels.
 
