@@ -76,49 +76,61 @@ The menu opens it. A draft starts from an empty plate with no name, or from a co
 
 ## What's proved
 
-These hold for every plate and every square, of calls that return. The claims are in [site/src/rules](site/src/rules), the remark's are in [words.stet](site/src/words.stet), and the one on who records a score is in [app.stet](site/src/app.stet).
+The proofs hold for every plate and every square. They're about the game's rules, and not the page around them. So it's only tested that a press reaches the right rule, that the right text is stored and fetched, and that the answer is worded and drawn correctly. Unless it's said below, it isn't proved that an answer comes at all.
+
+The claims are in [site/src/rules](site/src/rules), apart from those in [words.stet](site/src/words.stet) and [app.stet](site/src/app.stet).
 
 The brief's rules:
 
 - **Each noodle's length on the plate plus its length on the fork never changes,** in a pull or a whole twirl.
-- **A topping moves only with the uppermost strand beneath it.** In each pull it goes to the neighboring square along that strand toward the fork, if the fork has caught that strand and it isn't there yet. Otherwise it stays put.
+- **A topping moves only with the uppermost strand beneath it.** If the fork has caught that strand, each pull takes the topping one square along it, as far as the fork. Otherwise it stays put.
 - **Strands keep their over-and-under order at every crossing that remains,** in a pull or a whole twirl.
 
 Play:
 
 - No noodle jumps a square, crosses itself or leaves the plate, and no two are level in a square. So wherever there's a noodle, just one is uppermost.
-- A twirl always ends, and can't panic unless the stack runs out.
+- Working out a twirl always ends, and can't crash unless the stack runs out.
 - A twirl is three pulls and nothing else. It takes three squares from each end of the noodles under the fork, or as far as the fork, and leaves the other noodles alone.
-- A twirl never loses or adds a topping, changes its kind, or parts two that share a square. A pull never takes the last noodle from under one that isn't at the fork.
+- A twirl never loses or adds a topping, changes its kind, or parts two that share a square. A pull never takes the last noodle from under a topping, except at the fork.
 - A plate counts as a mouthful exactly when one square has every meatball and no olive.
 - A meal starts at no twirls. One is counted exactly when the meal isn't over and the square has a noodle. Otherwise nothing changes.
-- Recording a score keeps the better of the old and the new for that dish, and changes no other dish's. Only the player's twirl records one, so a reload, Start over and Undo don't.
+- Recording a score keeps the better of the old and the new for that dish, and changes no other dish's. Only a twirl records one. That a reload, Start over and Undo leave your scores alone is only tested.
 
 What's kept:
 
 - Every meal, restored or not, is exactly what its twirls make of the plate that it was served, and its count is the number of those twirls.
-- An unfinished meal, even a spoiled one, reads back as it was written. Text that can't be read, twirls that couldn't have been played and a finished meal all give the fresh plate. Storing the text, and fetching the right dish's, is only tested.
-- A special that's read back has the noodles, toppings and solution that were kept, and its par is still the fewest twirls possible. That an undamaged one is always accepted is only tested.
+- An unfinished meal, even a spoiled one, comes back as it was kept. One that can't be read, or couldn't have been played, gives the fresh plate.
+- A finished meal never comes back finished. That it starts again from the fresh plate is only tested.
+- If a special comes back, it has the noodles, toppings and solution that were kept, and its par is still the fewest twirls possible.
+- It's only tested that an undamaged special always comes back, and that each of My dishes comes back with its name and plate.
 
-The kitchen and links:
+The kitchen:
 
-- **An edit changes the order at no remaining crossing but the one that's swapped.** A swap changes which strand is uppermost there, and moves nothing. A new noodle is uppermost all along its path. Removing a noodle takes just the toppings that it leaves bare.
-- **Changing a noodle leaves every other noodle as it was,** and each keeps its place in the order that gives the flavors. It runs along the squares that it was given, is uppermost in each that's new to it, and keeps its order in the rest. Just the toppings on bare squares are removed, so none is lost while its square has a noodle. Along the same squares, it's never refused and the draft is the same.
-- Either end of a noodle picks up the whole of it, leading from that end. That it's this noodle that's changed when it's finished, and that one that isn't finished leaves the draft as it was, are only tested.
-- Every draft obeys the kitchen's rules on noodles and toppings, whether it was edited, copied or read, and a plate is accepted as a draft exactly when it obeys them. That a fair edit is never refused, and the reason that's given for the others, is only tested.
-- **A link's code reads back with the name, noodles, flavors, crossings' order and toppings that were sent,** for any plate that obeys the kitchen's rules. That the sixteen and the specials obey them, that the same par is found again, and getting the code into and out of the address, are only tested.
-- **A dish that's made from a draft or a link, or read back from My dishes, can be finished in its par and no fewer,** whatever the text said. That par is at most four, and the search gives up only if there's no finish within four. That an undamaged dish is always accepted is only tested.
+- **Only Swap changes the order at a crossing that remains,** and only at the one that's pressed. It puts the other strand on top there, and moves nothing.
+- A new noodle is on top all along its path. Removing a noodle takes just the toppings that it leaves bare.
+- Either end of a noodle picks up the whole of it, to be led on from that end.
+- **Changing a noodle leaves every other noodle as it was.** None changes its place in the order of age, which gives the flavors.
+- A changed noodle runs along the squares that it was given, is on top at its new crossings, and keeps its order at the old ones. If it runs just where it did before, it's accepted and the draft is the same.
+- **Changing a noodle loses no topping whose square still has a noodle,** and removes the rest.
+- Every draft obeys the kitchen's rules on noodles and toppings. A plate is accepted as a draft exactly when it obeys them.
+- The rest of editing is only tested: which squares your presses and drags add, that the noodle you picked up is the one that's changed, and that one you don't finish leaves the draft as it was. It's also only tested that a fair edit is never refused, and that any other gets the right reason.
+
+Links and homemade dishes:
+
+- **A link reads back with the name, noodles, flavors, crossings' order and toppings that were sent,** for any plate that obeys the kitchen's rules. That the sixteen and the specials obey them, and that the same par is found again, are only tested.
+- If a link or a draft matches a dish that's already on the menu, that dish is served in its place. The matching is only tested, so it isn't proved that you're served the plate that was sent or laid.
+- **A homemade dish can be finished in its par and no fewer,** whatever a link or storage says. That par is at most four, and the search gives up only if there's no finish within four.
 
 What the player is told:
 
-- Once the fork has stopped winding, the remark is a warning exactly when an olive has joined a meatball, or no chain of noodles links the meatballs. No twirls can then finish that plate. A hint or a bare square never raises a warning or hides one. When there's no warning, neither hides the other.
-- A square is found to need a hoop exactly when it has a topping and two noodles or more, and the strand that's found for it is the uppermost. Drawing it is only tested.
-- A square is found to be a clash exactly when the twirl would end with an olive and a meatball there, so there's one exactly when the twirl would spoil the meal. Drawing it is only tested.
-- The square where a plate is found to be spoiled has both an olive and a meatball.
+- Once the fork has stopped, there's a warning exactly when an olive has joined a meatball, or no chain of noodles links the meatballs. No twirls can then finish that plate. When an olive is the cause, the square that's named has both an olive and a meatball.
+- A hint or a press on a bare square never raises a warning or hides one. When there's no warning, neither hides the other.
+- A square is picked for a hoop exactly when it has a topping on a crossing, and the hoop is the uppermost strand's.
+- A square is picked as a clash exactly when the twirl would end with an olive and a meatball there. So there's a clash exactly when the twirl would spoil the meal.
 - A hint looks at least as far ahead as par. One that's taken from a dish's solution leads to the plate that the solution ends on.
+- When the search for a hint or a par gives a finish, it's a shortest one. When it gives none, there's none within its limit. It works in steps that each end, but that it comes to an answer, and how soon, is only tested.
 - A finish earns three stars at par, two for one twirl more, and one after that.
-- When the solver answers for an unfinished plate, its twirls finish the plate and no fewer would, or else there's no finish within its limit. Each slice of its search ends. That the slices come to an answer, and how soon, is only tested.
-- No special can be finished under its par.
+- No special can be finished under its par. The sixteen's pars are only tested.
 
 ## What's checked as it runs
 
