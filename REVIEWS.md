@@ -40,3 +40,40 @@ Each of these was seen, and may be what's wanted.
 - **A thirteenth dish from a link doesn't survive a reload.** The card does say that it isn't kept, but the link has also been taken out of the address, so a reload serves One Twirl.
 - **A screen reader is told that a held noodle's squares are bare.** On Crossroads, pick up E9 and aim at E3: it says "E3: bare plate".
 - **Some dead ends get no warning,** as the owner has already accepted. After E6 on Two at Once, the card still says to gather the meatballs, and a hint says that there may be a longer finish.
+
+## 2027-01-08, again, at 8e05df5
+
+Two more small bugs, which both need two tabs. None was found in the brief's rules, the hints or the specials. The code hasn't changed since the review above, so its two bugs are still open.
+
+### What was tried
+
+This looked where that review didn't. The built page was driven in Chromium, by mouse, keys and emulated touch.
+
+- **Hints.** On all sixteen dishes, 115 twirls and 78 hints agreed with a separately written model. Each hint began a shortest finish, and each "no finish within" was true. After every possible first twirl on the two dishes of par 5, the slowest hint took about 6 seconds.
+- **Specials.** In a scratch test, 300 new seeds each gave a special that could be finished, and that read back from its kept form and its link.
+- **Odd addresses.** 21 were opened, with a query, a subfolder, bad escapes, deeply nested JSON, 300,000 toppings, an empty noodle, and markup or broken text as the name. None broke the page.
+- **Storage** was blocked, filled to the browser's real limit, freed again, and cleared from another tab.
+- **Back and Forward,** including a page that the browser had frozen while another tab won a dish, cooked a special or removed a dish. Nothing was overwritten.
+- Also tried: 250 random presses, keys, waits and resizes with the animation on, a pinch on the plate, a name typed by an input method, Caps Lock, double clicks on Menu and Kitchen, dark mode, and phones on their side.
+
+### Bugs
+
+**1. When another tab replaces a special, the card doesn't say so until the next move.**
+
+- Input: cook a special, and take one twirl on it. Open the page in a second tab, and cook another there. Go back to the first tab and read the card. Then reload.
+- Right answer: the card says that this special is no longer kept. README.md says of a special that another tab has replaced that "The card says so then". The card does say so at once when another tab removes one of My dishes. This is the player's last chance to finish it or copy its link.
+- What it did: there was no warning, even after 5 seconds, or after opening and closing the menu. The reload served the other tab's special, and the first was gone for good. In a run with another twirl in place of the reload, the warning came only after that twirl.
+
+**2. A tab forgets the dish that was chosen in it, if that dish was already showing.**
+
+- Input: in a fresh browser, open the menu and choose One Twirl. In a second tab, choose Carbonara. Reload the first tab.
+- Right answer: One Twirl. README.md says that "A tab reloads the dish that was last chosen or played in it".
+- What it did: it served Carbonara. The same happened to a new tab that opened on a half-eaten Tricolore, and in which Tricolore was then chosen. No meal is lost.
+
+### For the owner to decide
+
+Each of these was seen, and may be what's wanted.
+
+- **A drag that cuts a corner loses the whole noodle.** Drag from B3 to F3, straight on to G4, and down to G8. Nothing is laid, not even B3 to F3, and the card says "Each square of a noodle has to be beside the last." In a window 390 wide, a finger that rounded that corner in six different curves lost 2 of 12 drags when slow, and 5 of 12 when fast.
+- **Stars that can't be kept get no warning of their own.** With storage full, finish One Twirl. The card says only that the meal couldn't be kept, and the menu shows 3 of 48 stars. After a reload it shows 0.
+- **A dish's "isn't kept" warning can go while its meal is still unkept.** Twirl B5 on Crossroads. In a second tab, remove Crossroads, and then open its link. The first tab shows 1 twirl and no warning, but a reload gives 0 twirls.
