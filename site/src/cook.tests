@@ -1,6 +1,6 @@
 // What a person does in the kitchen, for the page tests to share.
-import test_tabs { BrowserTab, wait }
-import ./diner { a_moment, choose, click_square, point, text_of }
+import test_tabs { BrowserTab, css, wait }
+import ./diner { a_moment, choose, click_square, pixel_of, point, text_of }
 import ./rules/chef { Puzzle }
 import ./rules/dish { Dish }
 import ./rules/homemade { id_of, preserve }
@@ -37,6 +37,16 @@ pub fn drag_along(tab: BrowserTab, squares: Str) {
   }
 
   tab.pointer_up()
+}
+
+// A finger passes over everything on the way, where the mouse jumps from square to square.
+pub fn swipe_along(tab: BrowserTab, squares: Str) {
+  for index, name in squares.words().list() {
+    (x, y) = pixel_of(tab, name)
+    if index == 0 { tab.finger_down(css("#plate"), x, y) } else { tab.finger_move(css("#plate"), x, y) }
+  }
+
+  tab.finger_up()
 }
 
 // What the page says is in a square, from the top down.

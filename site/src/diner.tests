@@ -1,5 +1,5 @@
 // What a person does at the table, for the page tests to share.
-import test_tabs { BrowserTab, TestColor, css, open_tab, wait }
+import test_tabs { BrowserTab, TestColor, css, open_blank_tab, open_tab, wait }
 import ./picture/point { Point }
 import ./rules/kitchen { at }
 
@@ -8,6 +8,15 @@ pub fn sit_down(is_animated: Bool = false) -> BrowserTab {
   tab = open_tab("/")
   tab.set_reduced_motion(not is_animated)
   tab.set_frame_rate(20)
+  tab
+}
+
+pub fn sit_down_with_phone() -> BrowserTab {
+  tab = open_blank_tab()
+  tab.add_touch_screen()
+  tab.resize(390, 800)
+  tab.set_reduced_motion(true)
+  tab.visit("/")
   tab
 }
 
