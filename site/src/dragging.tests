@@ -1,8 +1,11 @@
 // Drags that cut a corner in the kitchen.
+import random
 import test_tabs { BrowserTab, css }
 import ./cook { apply, drag_along, enter_kitchen, lay_crossroads, layers, swipe_along }
-import ./diner { plate_label, sit_down, sit_down_with_phone, text_of }
+import ./diner { pixel_of, plate_label, point, sit_down, sit_down_with_phone, text_of }
+import ./rules/menu { dishes }
 import ./rules/postcard { read_code }
+import ./rules/square { Square }
 
 with test_tabs
 
@@ -72,5 +75,46 @@ test "a press on a diagonal square is refused, and so is a longer slanting jump"
   for squares in ["B3 D4", "B3 D5"] {
     drag_along(tab, squares)
     expect text_of(tab, "#remark.trouble") == jumps and tab.count(css(".sum")) == 0
+  }
+}
+
+fn is_bend(path: [Square], at: Int) -> Bool {
+  0 < at < path.size - 1
+    and path[at - 1].row != path[at + 1].row
+    and path[at - 1].column != path[at + 1].column
+}
+
+// Follows a path, but cuts across each bend that comes after a straight, a pixel or so off the
+// line.
+fn trace_carelessly(tab: BrowserTab, path: [Square], edit rng: random.Rng) {
+  for at, square in path {
+    if at > 1 and is_bend(path, at) and not is_bend(path, at - 1) {
+      (from, to) = (pixel_of(tab, path[at - 1].name()), pixel_of(tab, path[at + 1].name()))
+      (x, y) = ((from.0 + to.0) / 2.0, (from.1 + to.1) / 2.0)
+      tab.point_at(css("#plate"), x + 3.0 * (rng.float() - 0.5), y + 3.0 * (rng.float() - 0.5))
+    } else {
+      point(tab, square.name())
+    }
+
+    if at == 0 { tab.pointer_down() }
+  }
+
+  tab.pointer_up()
+}
+
+test "a careless drag lays any noodle on the menu, from either end" {
+  set_time_limit(3m)
+  seed = each(0..4)
+  var rng = random.new(seed)
+  tab = sit_down()
+  tab.resize(390, 800)
+  enter_kitchen(tab)
+  for place in seed..dishes.size by 4 {
+    tab.click("Empty plate")
+    for index, noodle in dishes[place].puzzle.plate.noodles {
+      path = if rng.chance(0.5) { noodle.path() } else { noodle.path().reversed() }
+      trace_carelessly(tab, path, edit rng)
+      expect routes(tab)[index..] == [path.map(square => square.name()).join(" ")]
+    }
   }
 }
