@@ -38,6 +38,8 @@ The menu opens it. A draft starts from an empty plate with no name, or from a co
 - **A topping** is alone in a square with a noodle, even a crossing. Removing a noodle removes the toppings that it leaves on bare squares. At a crossing, it's the upper noodle that's removed.
 - An edit that breaks these rules is refused, with its reason. Editing touches no dish or meal.
 - **To lay a noodle,** press its squares in turn, and the last one again. A press further along a row or column takes in the squares between. Or drag along it and let go. Choosing another tool or Serve finishes it too, and Escape or leaving drops it. The keys 1 to 6 choose the tools.
+- **A drag can cut a corner.** If it goes to a square that's diagonally next to the noodle's last, it takes in one square between. It goes first along the row or column that the noodle was running in (the row, if it has only one square), and then turns. If the rules refuse that way it takes the other, and if they refuse both it's stopped, with a reason. A square whose very corner it only grazes doesn't count, unless it's let go there.
+- **One diagonal square is the limit,** and only for a drag. A press on a diagonal square is refused, and so is a longer slanting jump. A drag lays only a noodle that pressing its squares in turn would.
 - **To pick a noodle up again,** press either end or drag from there, with the Noodle tool and nothing being laid. It's then the noodle being laid, up to that end, and is finished by the same rules, even on a plate of five. The picture shows only where it now runs, over the other noodles and under the toppings. A press on its middle is refused.
 - **Until it's finished, the draft is as it was.** Whatever would drop a new noodle puts it back, and so does taking back all its squares. If it's finished along the same squares in the same order, that's no edit, and nothing is stored.
 - **Once it's finished,** every noodle has the flavor that it had, and only the toppings on bare squares are removed. It's on top at its new crossings. One that it had before keeps its order, even if that square was taken back and laid again.

@@ -2,7 +2,7 @@
 // it's let go. In the kitchen, it can also drag a noodle behind it.
 import ./game
 import ./kitchen
-import ./picture/point { Point, picture_size, square_at }
+import ./picture/point { Point, is_at_corner, picture_size, square_at }
 import ./rules/square { Direction, Square, middle }
 
 pub var square: Square? = none
@@ -13,6 +13,8 @@ var pressing: Int? = none
 // While the press is dragging a noodle, how much of that had been laid before.
 var before_drag: List<Square>? = none
 
+live is_drawing = @pressing is not none and kitchen.is_open and kitchen.tool == :noodle
+
 pub fn press(event: PointerEvent) {
   if event.button != 0 or @pressing is not none { return }
   @pressing = event.id
@@ -21,9 +23,14 @@ pub fn press(event: PointerEvent) {
 
 pub fn follow(event: PointerEvent) {
   if is_other_finger(event) { return }
-  left = replace(edit @square, square_under(event))
-  if @pressing is none or not kitchen.is_open or kitchen.tool != :noodle { return }
-  if @square is some(entered) and entered != left { drag(left else entered, entered) }
+
+  // A diagonal drag goes through a corner, and it's only luck which square it grazes there.
+  if not (@is_drawing and is_at_corner(point_under(event))) { slide_to(square_under(event)) }
+}
+
+fn slide_to(next: Square?) {
+  left = replace(edit @square, next)
+  if @is_drawing and next is some(entered) and entered != left { drag(left else entered, entered) }
 }
 
 fn drag(from: Square, to: Square) {
@@ -37,6 +44,8 @@ fn drag(from: Square, to: Square) {
 }
 
 pub fn release(event: PointerEvent) {
+  // A drag that's let go at a corner hasn't yet taken in that square.
+  if @pressing == event.id { slide_to(square_under(event)) }
   if @pressing != event.id { return }
   @pressing = none
   if @before_drag.take() is some(path) {
@@ -87,8 +96,8 @@ fn act_on(target: Square) {
 
 fn is_other_finger(event: PointerEvent) -> Bool { @pressing is some(id) and id != event.id }
 
-fn square_under(event: PointerEvent) -> Square? {
-  square_at(
-    Point { x: event.x / event.width - 0.5, y: event.y / event.height - 0.5 } * picture_size
-  )
+fn square_under(event: PointerEvent) -> Square? { square_at(point_under(event)) }
+
+fn point_under(event: PointerEvent) -> Point {
+  Point { x: event.x / event.width - 0.5, y: event.y / event.height - 0.5 } * picture_size
 }

@@ -43,7 +43,11 @@ pub fn drag_along(tab: BrowserTab, squares: Str) {
 pub fn swipe_along(tab: BrowserTab, squares: Str) {
   for index, name in squares.words().list() {
     (x, y) = pixel_of(tab, name)
-    if index == 0 { tab.finger_down(css("#plate"), x, y) } else { tab.finger_move(css("#plate"), x, y) }
+    if index == 0 {
+      tab.finger_down(css("#plate"), x, y)
+    } else {
+      tab.finger_move(css("#plate"), x, y)
+    }
   }
 
   tab.finger_up()

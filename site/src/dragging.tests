@@ -78,6 +78,17 @@ test "a press on a diagonal square is refused, and so is a longer slanting jump"
   }
 }
 
+test "a drag that's let go in the very corner of a square ends on that square" {
+  tab = sit_down()
+  enter_kitchen(tab)
+  (here, beyond) = (pixel_of(tab, "C3"), pixel_of(tab, "D4"))
+  point(tab, "B3")
+  tab.pointer_down()
+  tab.point_at(css("#plate"), (here.0 + beyond.0) / 2.0 - 2.0, (here.1 + beyond.1) / 2.0 - 2.0)
+  tab.pointer_up()
+  expect routes(tab) == ["B3 C3"]
+}
+
 fn is_bend(path: [Square], at: Int) -> Bool {
   0 < at < path.size - 1
     and path[at - 1].row != path[at + 1].row

@@ -98,7 +98,7 @@ pub fn lead_to(square: Square) {
 
 // A drag that has been stopped keeps the reason that stopped it, until it finds a way on.
 pub fn drag_to(square: Square) {
-  _ = set_path(@draft.lead(@path, square)) catch reason { @refusal = @refusal else reason }
+  _ = set_path(@draft.drag(@path, square)) catch reason { @refusal = @refusal else reason }
 }
 
 // Lays the noodle that has been dragged to `end`, or else goes back to the path before the drag.

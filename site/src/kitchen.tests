@@ -171,7 +171,7 @@ test "a noodle that breaks a rule gets its reason, whether it's pressed or dragg
     ("C4 C5 D5", askew),
     ("C5", askew),
     ("B3 C3 C4 B4 B3", "A noodle can't meet itself."),
-    ("B3 C4", "Each square of a noodle has to be beside the last."),
+    ("B3 D4", "Each square of a noodle has to be beside the last."),
   ] {
     drag_along(tab, squares)
     expect text_of(tab, "#remark.trouble") == reason and tab.is_disabled("Drop noodle")
@@ -182,7 +182,7 @@ test "a noodle that breaks a rule gets its reason, whether it's pressed or dragg
 
   apply(tab, "Noodle", "B3 B3")
   expect text_of(tab, "#remark.trouble") == "A noodle needs two squares or more."
-  for squares in ["C4 C5 D5 D6", "C5 C6 C7"] {
+  for squares in ["C4 C5 D5 D7", "C5 C6 C7"] {
     drag_along(tab, squares)
     expect text_of(tab, "#remark.trouble") == askew and noodles(tab) == "Egg | Tomato"
   }

@@ -23,3 +23,8 @@ pub fn square_at(point: Point) -> Square? {
   square = Square { column, row }
   if square.is_on_plate() { square } else { none }
 }
+
+// Whether a point is at the very corner of its square.
+pub fn is_at_corner(point: Point) -> Bool {
+  (point.x - point.x.round()).abs() + (point.y - point.y.round()).abs() > 0.85
+}

@@ -262,6 +262,9 @@ pub fn Draft.lead(self, path: [Square], target: Square) -> List<Square> fails Re
     succeeds and result.last() == target and (result == whole or result == whole.reversed())
   }
 
+  // A press never slants.
+  claim if succeeds and path.last() is some(tip) { are_in_line(tip, target) }
+
   if path.is_empty() and @noodle_ending_at(target) is some(index) {
     whole = @plate.noodles[index].path()
     return if whole.last() == target { whole } else { whole.reversed() }
@@ -269,6 +272,8 @@ pub fn Draft.lead(self, path: [Square], target: Square) -> List<Square> fails Re
 
   var longer: List<Square> = path
   while longer.last() != target {
+    invariant if path.last() is some(start) { longer == path or are_in_line(start, target) }
+
     longer.push(if longer.last() is some(tip) { step_toward(tip, target) } else { target })
   }
 
@@ -280,11 +285,55 @@ pub fn Draft.lead(self, path: [Square], target: Square) -> List<Square> fails Re
   longer
 }
 
+spec fn are_in_line(a: Square, b: Square) -> Bool { a.row == b.row or a.column == b.column }
+
 fn step_toward(from: Square, to: Square) -> Square fails Refusal {
   if from.column != to.column and from.row != to.row { fail Refusal.jumps }
   Square {
     column: from.column + (to.column - from.column).clamp(-1, 1),
     row: from.row + (to.row - from.row).clamp(-1, 1),
+  }
+}
+
+// Leads a noodle as a press does, except that it can cut a corner.
+pub fn Draft.drag(self, path: [Square], target: Square) -> List<Square> fails Refusal {
+  // A drag gives only what a press would, or two in turn.
+  claim if succeeds {
+    (@lead(path, target) returns led and result == led)
+      or any corner: Square { @lead_by(path, corner, target) returns led and result == led }
+  }
+
+  // It's never stopped where a press would get through, or while there's a way round the corner.
+  claim if @lead(path, target) succeeds { succeeds }
+  claim every corner: Square {
+    if path.last() is some(tip) and tip.is_beside(corner) and corner.is_beside(target) {
+      if @lead_by(path, corner, target) succeeds and not are_in_line(tip, target) { succeeds }
+    }
+  }
+
+  (ahead, aside) = corners_toward(path, target) else return @lead(path, target)
+  @lead_by(path, ahead, target) catch reason {
+    @lead_by(path, aside, target) catch other {
+      fail if ahead.is_on_plate() { reason } else { other }
+    }
+  }
+}
+
+fn Draft.lead_by(self, path: [Square], corner: Square, target: Square) -> List<Square>
+    fails Refusal {
+  @lead(@lead(path, corner), target)
+}
+
+// The two squares between a path's last and one that's diagonally next to it. The first is in the
+// row or column that the path was running in.
+fn corners_toward(path: [Square], target: Square) -> (Square, Square)? {
+  tip = try path.last()
+  if (target.column - tip.column).abs() != 1 or (target.row - tip.row).abs() != 1 { return none }
+  (in_row, in_column) = (Square { ..tip, column: target.column }, Square { ..tip, row: target.row })
+  if path.get(path.size - 2)?.column == tip.column {
+    (in_column, in_row)
+  } else {
+    (in_row, in_column)
   }
 }
 

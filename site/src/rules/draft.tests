@@ -95,6 +95,28 @@ test "a noodle that's picked up is led by the same rules as a new one" {
   }
 }
 
+// Drags to squares near the last, as a shaky hand would.
+test "whatever a drag gives, pressing its squares in turn gives too" {
+  set_time_limit(2m)
+  seed = each(0..dishes.size)
+  var rng = random.new(seed), draft = Draft("", dishes[seed].puzzle.plate)
+  if draft.plate.noodles.size == most_noodles { draft = draft.without(0) }
+  for _ in 0..20 {
+    var dragged = List<Square>(), pressed = List<Square>()
+    for _ in 0..20 {
+      tip = dragged.last() else all_squares[rng.below(all_squares.size)]
+      near = all_squares.filter(
+        it => (it.column - tip.column).abs() <= 2 and (it.row - tip.row).abs() <= 1
+      )
+      target = near[rng.below(near.size)]
+      dragged = draft.drag(dragged, target) catch _ { continue }
+      if pressed.is_empty() { pressed = draft.lead([], target) }
+      for square in copy dragged[pressed.size..] { pressed = draft.lead(pressed, square) }
+      expect pressed == dragged and dragged.last() == target
+    }
+  }
+}
+
 test "every dish on the menu can be copied" {
   for dish in dishes {
     expect Draft(dish.name, dish.puzzle.plate).plate == dish.puzzle.plate
