@@ -27,6 +27,7 @@ The page is written in Stet, whose pages are experimental. It has only been trie
 - **A hint** follows the dish's known solution. Once you've left that, it looks three twirls ahead, or as far as par if that's further. So it can miss a longer finish, and then says that there may be one.
 - **Only two dead ends get a warning:** an olive that has joined a meatball, and meatballs that no noodles link. Others don't, such as E6 on Two at Once.
 - **A double click is one twirl.** A press does nothing while the fork winds, or with reduced motion, for half a second after a twirl. Opening a dialog cancels a press that's held.
+- **A double click on a button never acts on the plate that it uncovers,** in play or in the kitchen. For half a second after a click or tap on anything but the plate, the plate ignores a press within 60 pixels of it. A press elsewhere works at once.
 - **A press on a bare square** is remarked on, ahead of any hint that's showing. A warning outranks both.
 
 ## The kitchen

@@ -13,10 +13,33 @@ var pressing: Int? = none
 // While the press is dragging a noodle, how much of that had been laid before.
 var before_drag: List<Square>? = none
 
+// Where in the window a pointer was let go, and when.
+data Click { x: F64, y: F64, time: F64 }
+
+// The latest on anything but the plate.
+var last_click: Click? = none
+
+// A double click's halves are within this many milliseconds, and a finger's within this many
+// pixels.
+const double_click_time = 500.0
+const double_click_reach = 60.0
+
 live is_drawing = @pressing is not none and kitchen.is_open and kitchen.tool == :noodle
 
+pub fn note_click(event: PointerEvent) {
+  @last_click = Click { x: event.client_x, y: event.client_y, time: event.time_stamp }
+}
+
+// The first half may have closed a dialog or moved the page, and so left the plate under the
+// second.
+fn is_second_click(event: PointerEvent) -> Bool {
+  first = @last_click else return false
+  event.time_stamp - first.time < double_click_time
+    and (event.client_x - first.x).hypot(event.client_y - first.y) < double_click_reach
+}
+
 pub fn press(event: PointerEvent) {
-  if event.button != 0 or @pressing is not none { return }
+  if event.button != 0 or @pressing is not none or is_second_click(event) { return }
   @pressing = event.id
   @square = square_under(event)
 }

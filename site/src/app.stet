@@ -68,6 +68,7 @@ view Page() {
 
   <main
     class="light"
+    on.pointerup={aim.note_click(event)}
     on.keydown={
       if @listener.press(event, @offered) is some(chosen) {
         perform(chosen)

@@ -119,3 +119,17 @@ test "nor does a double click outside a dialog, which closes it" {
   press_twice_at(tab, plate.x + x, plate.y + y, each(false, true))
   expect tab.count(css("dialog")) == 0 and is_untouched(tab)
 }
+
+test "the plate can be pressed half a second later, or at once in another place" {
+  set_time_limit(2m)
+  tab = sit_down()
+  choose(tab, "Tricolore")
+  if each(true, false) {
+    wait(500ms)
+    twirl(tab, "G8")
+    expect seen(tab) == "Tricolore | 1 | F7, H2, E4"
+  } else {
+    twirl(tab, "C5")
+    expect text_of(tab, "#twirls") == "1"
+  }
+}

@@ -1,7 +1,7 @@
 import json
 import random
 import test_tabs { BrowserTab, css, wait }
-import ./diner { choose, click_square, plate_label, seen, sit_down, text_of, twirl }
+import ./diner { a_moment, choose, click_square, plate_label, seen, sit_down, text_of, twirl }
 import ./rules/meal { outcome_of, twirled }
 import ./rules/menu { dishes }
 import ./rules/plate { Plate }
@@ -43,6 +43,7 @@ test "a meal is restored whichever way the player comes back to it" {
   choose(tab, "Hold the Olives")
   twirl(tab, "B5")
   choose(tab, "One Twirl")
+  wait(a_moment)
   twirl(tab, "E5")
   match each("menu", "next", "reload") {
     "menu" => choose(tab, "Hold the Olives")
@@ -246,6 +247,7 @@ test "two tabs that play at random agree with a plain model of what's kept" {
         plate = plate_after(seat.dish, seat.forks)
         choices = if rng.chance(0.5) { dishes[seat.dish].puzzle.solution } else { all_squares }
         fork = rng.choice(choices) else panic("there's always a square")
+        wait(a_moment)
         twirl(tab, fork.name())
         if outcome_of(plate) == :scattered and plate.has_noodle(fork) {
           seat = Seat { dish: seat.dish, forks: seat.forks + [fork] }

@@ -70,7 +70,11 @@ pub view Stage() {
     on.mount={await keep_painted(element)}
     on.pointerdown={aim.press(event)}
     on.pointermove={aim.follow(event)}
-    on.pointerup={aim.release(event)}
+    // The page takes any that it hears for a click on something else.
+    on.pointerup={
+      event.stop_propagation()
+      aim.release(event)
+    }
     on.pointerleave={aim.leave(event)}
     on.pointercancel={aim.leave(event)}
     // A lifted finger would also click whatever has opened beneath it.
