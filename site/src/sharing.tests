@@ -192,6 +192,56 @@ test "the search for a link's par can be canceled" {
   expect text_of(tab, ".dish h2") == "One Twirl" and all_kept(tab).is_empty()
 }
 
+// Puts a link that won't be served in the address bar, and returns the complaint that's expected.
+fn visit_in_vain(tab: BrowserTab, fault: Str) -> Text {
+  (address, said) = match fault {
+    "damaged" => ("/#dish=abc", "That link is damaged, so nothing has changed.")
+    "unfit" => (
+      address_of("Lonely", kitchen.cook(["A5 RR"], "B5")),
+      "That link's dish can't be served. A dish needs two meatballs or more.",
+    )
+    "unsolved" => (
+      address_of("Five", kitchen.cook(["B2 RRRRRRDDLLLLLLDDRRRRRRDDLLLLLL"], "B2 G8")),
+      "That link's dish can't be served. There's no finish within 4 twirls.",
+    )
+    else => (address_of("Crossroads", crossroads().plate), "")
+  }
+
+  tab.visit(address)
+  if fault == "canceled" { tab.click(css(`[aria-label="Opening a link"] button`)) }
+  wait(a_moment)
+  said
+}
+
+fn hold_the_egg(tab: BrowserTab) {
+  lay_crossroads(tab)
+  apply(tab, "Remove noodle", "E2")
+  apply(tab, "Noodle", "A5 A3")
+}
+
+test "a link that isn't served leaves the kitchen open, with its Undo and the noodle that's held" {
+  set_time_limit(2m)
+  tab = sit_down()
+  hold_the_egg(tab)
+  said = visit_in_vain(tab, each("damaged", "unfit", "canceled"))
+  expect text_of(tab, ".complaint p") == said
+  expect text_of(tab, ".dish h2, #remark")
+    == "The kitchen | Press the next square, or A3 again to finish the noodle."
+  tab.press("escape")
+  tab.click("Undo")
+  expect layers(tab, "E8") == "olive over Tomato noodle" and layers(tab, "A3") == "bare plate"
+}
+
+test "a link that's served leaves the kitchen" {
+  set_time_limit(2m)
+  tab = sit_down()
+  hold_the_egg(tab)
+  tab.click("How to play")
+  tab.visit(address_of("Crossroads", crossroads().plate))
+  wait(a_moment)
+  expect seen(tab) == "Crossroads | 0 | B5, G5" and tab.count(css("dialog")) == 0
+}
+
 type LockedClipboard {}
 
 LockedClipboard is Copier {
