@@ -232,6 +232,47 @@ test "a link that isn't served leaves the kitchen open, with its Undo and the no
   expect layers(tab, "E8") == "olive over Tomato noodle" and layers(tab, "A3") == "bare plate"
 }
 
+test "wherever the player is, a link that isn't served changes nothing but to say why" {
+  set_time_limit(3m)
+  tab = sit_down()
+  _ = stock_shelf(tab, 1)
+  twirl(tab, "D4")
+  place = each("holding", "tool", "kitchen help", "hint", "verdict", "menu", "question")
+  match place {
+    "hint" => tab.click("Hint")
+    "verdict" => twirl(tab, "D4")
+    "menu" | "question" => tab.click("Menu")
+    else => hold_the_egg(tab)
+  }
+
+  wait(a_moment)
+  match place {
+    "tool" => apply(tab, "Swap", "B5")
+    "kitchen help" => tab.click("How to play")
+    "question" => tab.click("Remove No. 1")
+    else => {}
+  }
+
+  if tab.count(css("dialog")) == 0 { tab.hover(css("h1")) }
+  before = (tab.screen(), all_kept(tab), tab.stored(:session, "table"))
+  for fault in ["damaged", "unfit", "unsolved", "canceled"] {
+    said = visit_in_vain(tab, fault)
+    expect text_of(tab, ".complaint p") == said
+    if fault != "canceled" { tab.click("Dismiss") }
+    if tab.count(css("dialog")) == 0 { tab.hover(css("h1")) }
+    expect (tab.screen(), all_kept(tab), tab.stored(:session, "table")) == before
+  }
+}
+
+test "a damaged link doesn't stop the kitchen's own search" {
+  set_time_limit(2m)
+  tab = sit_down()
+  lay_crossroads(tab)
+  tab.click("Serve")
+  _ = visit_in_vain(tab, "damaged")
+  expect my_dishes(tab) == "Crossroads | Par 2"
+}
+
 test "a link that's served leaves the kitchen" {
   set_time_limit(2m)
   tab = sit_down()
