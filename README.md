@@ -56,7 +56,8 @@ The menu opens it. A draft starts from an empty plate with no name, or from a co
 - A reload checks the par of only the dish on the table, which added under 0.2 seconds for a crowded one of par 4. The others are checked one at a time when the menu opens.
 - A dish can be removed, with its meal, after confirming. If it's on the table it can still be played, unkept.
 - **Copy link** works on any dish, and shows the link if the browser won't copy it. A link has at most 2,000 characters, of which 300 are left for the page's own address. It holds the name and the plate and nothing else, so the par is found again when it's opened.
-- **Opening a link** serves its dish by the rules above, once, and never replaces the latest special. If it's unreadable, or its dish is neither on the menu nor one that the kitchen would serve, the page says so and nothing changes.
+- **Opening a link** serves its dish by the rules above, once, and never replaces the latest special. It leaves the kitchen, and closes any dialog.
+- **A link that isn't served changes nothing.** If it's unreadable, or its dish is neither on the menu nor one that the kitchen would serve, the page says why. Then, or if its search is canceled, the kitchen stays open with its draft, tool, Undo and any noodle that's held, and so does the menu or the help. Any link does cancel a press that's still held down, and an unanswered question about removing a dish.
 
 ## What the browser keeps
 

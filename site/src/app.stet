@@ -13,6 +13,7 @@ import ./hint
 import ./kitchen
 import ./kitchen_card { KitchenControls, KitchenHeading }
 import ./menu_dialog { MenuDialog }
+import ./overlay
 import ./rules/scores { Scores }
 import ./sharing { BrowserCopier, Copier, CopyLink, LinkNews }
 import ./sound
@@ -24,9 +25,6 @@ with Copier = BrowserCopier {}
 // Only a twirl records a score, so a reload, Start over or Undo never does.
 claim never uses Scores.record except [game.twirl]
 
-type Overlay = menu | help
-
-var overlay: Overlay? = none
 var listener = shortcuts.Listener()
 
 fn perform(chosen: Action) {
@@ -35,8 +33,8 @@ fn perform(chosen: Action) {
     :undo => game.take_back()
     :start_over => game.start_over()
     :hint => hint.ask()
-    :menu => open(:menu)
-    :help => open(:help)
+    :menu => overlay.open(:menu)
+    :help => overlay.open(:help)
     :pick_up(tool) => {
       kitchen.pick_up(tool)
       Window.focus("plate")
@@ -46,20 +44,12 @@ fn perform(chosen: Action) {
   }
 }
 
-fn open(chosen: Overlay) {
-  // The plate would still hear a held press being let go, from behind the dialog.
-  aim.cancel_press()
-  @overlay = chosen
-}
-
 // A link that's pasted over the address doesn't load the page again.
 task follow_links {
   restart on router.fragment()
 
   code = sharing.take_code() else return
-  @overlay = none
   aim.cancel_press()
-  if kitchen.is_open { kitchen.leave() }
   sharing.open(code)
 }
 
@@ -98,8 +88,8 @@ view Page() {
         <Lengths plate={game.meal.plate}/>
       }
     </aside>
-    if @overlay == :menu { <MenuDialog on.close={@overlay = none}/> }
-    if @overlay == :help { <HelpDialog on.close={@overlay = none}/> }
+    if overlay.shown == :menu { <MenuDialog on.close={overlay.close()}/> }
+    if overlay.shown == :help { <HelpDialog on.close={overlay.close()}/> }
     <ConfirmDialog/>
     <ToastList/>
   </main>

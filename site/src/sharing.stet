@@ -5,6 +5,8 @@ import router
 import widgets/dialog { AlertDialog }
 import widgets/toasts
 import ./game
+import ./kitchen
+import ./overlay
 import ./rules/dish { Dish }
 import ./rules/postcard { Postcard, read_code }
 import ./serving { serve_draft }
@@ -12,8 +14,14 @@ import ./words
 
 const marker = "dish="
 
-// Why the link that was opened hasn't been served.
-var complaint: Text? = none
+// Why the link that was opened hasn't been served. If a dialog was open, it has to go over that.
+data Complaint { text: Text, is_over_dialog: Bool }
+
+var complaint: Complaint? = none
+
+fn complain(text: Str) {
+  @complaint = Complaint { text, is_over_dialog: overlay.shown is not none }
+}
 
 fn link_to(dish: Dish) -> Text {
   "{window.origin}{window.location.pathname}#{marker}{Postcard(dish.name, dish.puzzle.plate).code()}"
@@ -30,22 +38,37 @@ pub action open(code: Text) {
   restart if running
 
   @complaint = none
-  draft = read_code(code) else {
-    @complaint = "That link is damaged, so nothing has changed."
-    return
+  draft = read_code(code) else return complain("That link is damaged, so nothing has changed.")
+  await serve_draft(draft) catch reason {
+    return complain("That link's dish can't be served. {words.reason(reason)}")
   }
 
-  await serve_draft(draft) catch reason {
-    @complaint = "That link's dish can't be served. {words.reason(reason)}"
-  }
+  overlay.close()
+  if kitchen.is_open { kitchen.leave() }
+}
+
+// A phone may have been scrolled down. The change of address would undo a scroll in this frame.
+fn bring_into_view(element: HTMLElement) {
+  _ = await Window.next_frame()
+  element.scroll_into_view(block: :nearest)
+}
+
+view Reason(text: Str) {
+  <div class="complaint" on.mount={await bring_into_view(element)}>
+    <p role="alert">{text}</p>
+    <button on.click={@complaint = none}>"Dismiss"</button>
+  </div>
 }
 
 pub view LinkNews() {
-  if @complaint is some(text) {
-    <div class="complaint">
-      <p role="alert">{text}</p>
-      <button on.click={@complaint = none}>"Dismiss"</button>
-    </div>
+  if @complaint is some(complaint) {
+    if complaint.is_over_dialog {
+      <AlertDialog aria-label="A link wasn't served" on.close={@complaint = none}>
+        <Reason text={complaint.text}/>
+      </AlertDialog>
+    } else {
+      <Reason key={complaint.text} text={complaint.text}/>
+    }
   }
   if open.running {
     <AlertDialog aria-label="Opening a link" on.close={open.stop()}>

@@ -1,7 +1,9 @@
 import test_tabs { BrowserTab, becomes_true, css, open_tab, wait }
-import ./cook { apply, kept_dishes, lay_crossroads, layers, my_dishes, serve, stock_shelf }
+import ./cook {
+  apply, enter_kitchen, kept_dishes, lay_crossroads, layers, my_dishes, serve, stock_shelf,
+}
 import ./diner { a_moment, choose, plate_label, seen, sit_down, text_of, twirl }
-import ./rules/kitchen { crossroads }
+import ./rules/kitchen as helpers { crossroads }
 import ./rules/menu { dishes }
 import ./rules/plate { Plate }
 
@@ -151,13 +153,13 @@ test "a link that's cut off or altered is refused, and nothing changes" {
     (
       address_of(
         "Crossroads",
-        kitchen.cook(cross + ["B2 R", "B3 R", "B7 R", "B8 R"], "B5 G5", "E8"),
+        helpers.cook(cross + ["B2 R", "B3 R", "B7 R", "B8 R"], "B5 G5", "E8"),
       ),
       "{damaged}",
     ),
-    (address_of("Crossroads", kitchen.cook(cross, "B5 G5", "E8 B5")), "{damaged}"),
+    (address_of("Crossroads", helpers.cook(cross, "B5 G5", "E8 B5")), "{damaged}"),
     (
-      address_of("Crossroads", kitchen.cook(cross, "B5")),
+      address_of("Crossroads", helpers.cook(cross, "B5")),
       "{unfit} A dish needs two meatballs or more.",
     ),
     (address_of("x".repeat(25), plate), "{unfit} A dish needs a name of 1 to 24 characters."),
@@ -197,11 +199,11 @@ fn visit_in_vain(tab: BrowserTab, fault: Str) -> Text {
   (address, said) = match fault {
     "damaged" => ("/#dish=abc", "That link is damaged, so nothing has changed.")
     "unfit" => (
-      address_of("Lonely", kitchen.cook(["A5 RR"], "B5")),
+      address_of("Lonely", helpers.cook(["A5 RR"], "B5")),
       "That link's dish can't be served. A dish needs two meatballs or more.",
     )
     "unsolved" => (
-      address_of("Five", kitchen.cook(["B2 RRRRRRDDLLLLLLDDRRRRRRDDLLLLLL"], "B2 G8")),
+      address_of("Five", helpers.cook(["B2 RRRRRRDDLLLLLLDDRRRRRRDDLLLLLL"], "B2 G8")),
       "That link's dish can't be served. There's no finish within 4 twirls.",
     )
     else => (address_of("Crossroads", crossroads().plate), "")
@@ -237,11 +239,11 @@ test "wherever the player is, a link that isn't served changes nothing but to sa
   tab = sit_down()
   _ = stock_shelf(tab, 1)
   twirl(tab, "D4")
-  place = each("holding", "tool", "kitchen help", "hint", "verdict", "menu", "question")
+  place = each("holding", "tool", "kitchen help", "hint", "verdict", "menu")
   match place {
     "hint" => tab.click("Hint")
     "verdict" => twirl(tab, "D4")
-    "menu" | "question" => tab.click("Menu")
+    "menu" => tab.click("Menu")
     else => hold_the_egg(tab)
   }
 
@@ -249,7 +251,6 @@ test "wherever the player is, a link that isn't served changes nothing but to sa
   match place {
     "tool" => apply(tab, "Swap", "B5")
     "kitchen help" => tab.click("How to play")
-    "question" => tab.click("Remove No. 1")
     else => {}
   }
 
@@ -264,6 +265,18 @@ test "wherever the player is, a link that isn't served changes nothing but to sa
   }
 }
 
+// Stet's dialog declines its question at any change of address.
+test "a link that isn't served declines to remove a dish, and leaves the menu open" {
+  tab = sit_down()
+  kept = stock_shelf(tab, 1)
+  tab.click("Menu")
+  wait(a_moment)
+  tab.click("Remove No. 1")
+  _ = visit_in_vain(tab, "damaged")
+  tab.click("Dismiss")
+  expect tab.is_enabled("Remove No. 1") and kept_dishes(tab) == kept
+}
+
 test "a damaged link doesn't stop the kitchen's own search" {
   set_time_limit(2m)
   tab = sit_down()
@@ -271,6 +284,16 @@ test "a damaged link doesn't stop the kitchen's own search" {
   tab.click("Serve")
   _ = visit_in_vain(tab, "damaged")
   expect my_dishes(tab) == "Crossroads | Par 2"
+}
+
+test "the complaint is in view on a phone that had been scrolled down" {
+  tab = sit_down()
+  tab.resize(390, 600)
+  enter_kitchen(tab)
+  tab.hover("Leave the kitchen")
+  expect tab.bounding_box(css("header")).y < -300.0
+  _ = visit_in_vain(tab, "damaged")
+  expect tab.bounding_box(css(".complaint p")).y >= 0.0
 }
 
 test "a link that's served leaves the kitchen" {
