@@ -95,6 +95,19 @@ test "a special that another tab has replaced stays on the table, but is no long
   expect text_of(first, "#twirls") == "1" and plate_label(first) == newer
 }
 
+test "the card says at once that another tab has replaced its special" {
+  set_time_limit(2m)
+  first = sit_down()
+  one_into_a_special(first)
+  older = plate_label(first)
+  expect first.count(css("#unkept")) == 0
+  second = sit_down()
+  second.click("Menu")
+  order_special(second)
+  expect text_of(first, "#twirls, #unkept") == "1 | This dish isn't kept."
+  expect plate_label(first) == older and second.count(css("#unkept")) == 0
+}
+
 test "a special that couldn't be kept doesn't leave its twirls to the one before it" {
   set_time_limit(2m)
   tab = sit_down()
