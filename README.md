@@ -69,7 +69,7 @@ The menu opens it. A draft starts from an empty plate with no name, or from a co
 - **The dish that was last on the table,** which a reload serves. If its meal was finished, a reload serves the first dish that has no stars, or else One Twirl.
 - Undo takes back Start over, until the next twirl, dish or reload. Start over on a fresh plate does nothing. Play again is the same as Start over.
 - With two tabs open, the latest change to a dish's meal is the one kept. Neither tab's plate changes under its player. A tab reloads the dish that was last chosen or played in it, or if there's none, in any tab.
-- A special that another tab has replaced can still be played, but is no longer kept. The card says so then, and when the browser's storage is full.
+- A special that another tab has replaced can still be played, but is no longer kept. The card says so at once, and also when the browser's storage is full.
 - A kept meal that's damaged or impossible is dropped, and so is a damaged special, dish or draft. Everything else is untouched.
 
 ## What the picture shows

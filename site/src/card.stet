@@ -4,11 +4,15 @@ import ./game
 import ./hint
 import ./pantry
 import ./picture/flavor { flavor_of }
+import ./rules/menu { dishes }
 import ./rules/plate { Plate }
 import ./shelf
 import ./words
 
 live remark = words.most_pressing(game.meal, game.is_winding, hint.advice, game.missed)
+
+live is_on_menu =
+  dishes.has(game.dish) or game.dish == pantry.special or shelf.ids.has(game.dish.id)
 
 pub view Heading() {
   <hgroup class="dish">
@@ -40,9 +44,9 @@ pub view Controls() {
       <Icon name={icons.lightbulb}/>"Hint"
     </button>
   </div>
-  if game.dish.is_homemade() and not shelf.ids.has(game.dish.id) {
+  if not @is_on_menu {
     <p id="unkept" role="alert">
-      "This dish isn't kept." if shelf.is_full { " My dishes is full." }
+      "This dish isn't kept." if game.dish.is_homemade() and shelf.is_full { " My dishes is full." }
     </p>
   } else if pantry.has_failed {
     <p id="unkept" role="alert">"This browser couldn't keep your meal."</p>

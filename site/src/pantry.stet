@@ -12,7 +12,13 @@ import ./shelf
 const table_key = "table"
 
 live board = storage.slot("special", Chalkboard {})
-pub live special = @board.value.puzzle().map(puzzle => Dish.special(puzzle))
+
+// A slot holds on to its value when that's overwritten with what it can't read, but a reload won't.
+pub live special: Dish? = if @board.is_unreadable {
+  none
+} else {
+  @board.value.puzzle().map(puzzle => Dish.special(puzzle))
+}
 
 // Whether the meal on the table couldn't be kept.
 pub var has_failed = false

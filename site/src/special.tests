@@ -127,4 +127,6 @@ test "a damaged special is dropped, and the page still opens" {
   tab.reload()
   tab.click("Menu")
   expect text_of(tab, ".dish h2, #twirls") == "One Twirl | 0" and tab.count(css(".choice")) == 16
+  order_special(tab)
+  expect tab.count(css("#unkept")) == 0
 }
