@@ -123,6 +123,33 @@ test "each of two tabs reloads its own dish" {
   expect seen(first) == knot_after_three and seen(second) == "Hold the Olives | 1 | D4, C6"
 }
 
+test "choosing the dish that's showing makes it the one that the tab reloads" {
+  set_time_limit(2m)
+  (first, second) = (sit_down(), sit_down())
+  choose(first, "One Twirl")
+  choose(second, "Carbonara")
+  for tab in [first, second] { tab.reload() }
+  expect [first, second].map(tab => text_of(tab, ".dish h2")) == ["One Twirl", "Carbonara"]
+
+  choose(first, "Tricolore")
+  wait(a_moment)
+  twirl(first, "G8")
+  third = sit_down()
+  choose(third, "Tricolore")
+  choose(first, "Carbonara")
+  third.reload()
+  expect seen(third) == "Tricolore | 1 | F7, H2, E4"
+}
+
+test "the dish that's showing is reloaded once it's chosen, though another tab had finished it" {
+  set_time_limit(2m)
+  (first, second) = (sit_down(), sit_down())
+  twirl(second, "E5")
+  choose(first, "One Twirl")
+  first.reload()
+  expect seen(first) == "One Twirl | 0 | C4, G4, F5"
+}
+
 test "the player is told while the meal can't be kept" {
   tab = sit_down()
   tab.set_storage_full(true)
