@@ -227,34 +227,39 @@ fn Kept.serve(self, dish: Int) -> Seat {
 test "two tabs that play at random agree with a plain model of what's kept" {
   set_time_limit(5m)
   var rng = random.new(each(0..4))
-  tabs = [sit_down(), sit_down()]
-  var seats = List.filled(2, Seat { dish: 1 })
-  for tab in tabs { choose(tab, dishes[1].name) }
+  var tabs = [sit_down(), sit_down()], seats = List.filled(2, Seat {})
   var kept = Kept { forks: List.filled(16, List<Square>()), best: List.filled(16, none) }
 
-  for _ in 0..50 {
+  // The dish that was last chosen or played in each tab, and in any.
+  var own: List<Int?> = [none, none], latest: Int? = none
+
+  for _ in 0..60 {
     which = rng.below(2)
+    step = rng.below(13)
+    if step == 10 {
+      tabs[which].close()
+      tabs[which] = sit_down()
+      own[which] = none
+    }
+
     tab = tabs[which]
+    if step is 0 | 10 | 11 {
+      tab.reload()
+      seats[which] = kept.serve(match own[which] else latest {
+        some(dish) if not is_won(dish, kept.forks[dish]) => dish
+        else => kept.best.find(none) else 0
+      })
+    }
+
     var seat = seats[which]
     was = copy seat
-    match rng.below(10) {
-      0 => {
-        tab.reload()
-        is_over = is_won(seat.dish, kept.forks[seat.dish])
-        seats[which] = kept.serve(if is_over { kept.best.find(none) else 0 } else { seat.dish })
-        expect text_of(tab, ".dish h2") == dishes[seats[which].dish].name
-
-        // A dish that the page picked isn't the tab's own until the player has chosen it.
-        seat = seats[which]
-        if is_over {
-          for name in ["Tricolore", dishes[seat.dish].name] { choose(tab, name) }
-          kept.forks[seat.dish] = seat.forks
-        }
-      }
-      1 | 2 => {
-        dish = rng.below(2)
+    match step {
+      0 | 10 | 11 => {}
+      1 | 2 | 12 => {
+        dish = if step == 12 { seat.dish } else { rng.below(2) }
         choose(tab, dishes[dish].name)
         if dish != seat.dish or is_won(dish, seat.forks) { seat = kept.serve(dish) }
+        kept.forks[dish] = kept.serve(dish).forks
       }
       3 => {
         tab.press("r")
@@ -286,6 +291,11 @@ test "two tabs that play at random agree with a plain model of what's kept" {
     }
 
     if seat != was { kept.forks[seat.dish] = seat.forks }
+    if seat != was or step is 1 | 2 | 12 {
+      own[which] = seat.dish
+      latest = seat.dish
+    }
+
     seats[which] = seat
     for index, sat in seats {
       expect text_of(tabs[index], ".dish h2, #twirls")
