@@ -68,7 +68,7 @@ The menu opens it. A draft starts from an empty plate with no name, or from a co
 - **The draft,** through leaving, serving and reloads. With two tabs in the kitchen, the latest edit is the one kept, and neither tab's draft changes under its cook.
 - **The dish that was last on the table,** which a reload serves. If its meal was finished, a reload serves the first dish that has no stars, or else One Twirl.
 - Undo takes back Start over, until the next twirl, dish or reload. Start over on a fresh plate does nothing. Play again is the same as Start over.
-- With two tabs open, the latest change to a dish's meal is the one kept. Neither tab's plate changes under its player. A tab reloads the dish that was last chosen or played in it, or if there's none, in any tab.
+- With two tabs open, the latest change to a dish's meal is the one kept. Neither tab's plate changes under its player. A tab reloads the dish that was last chosen or played in it, or if there's none, in any tab. Choosing the dish that's showing counts, and leaves its unfinished meal alone.
 - A special that another tab has replaced can still be played, but is no longer kept. The card says so at once, and also when the browser's storage is full.
 - A kept meal that's damaged or impossible is dropped, and so is a damaged special, dish or draft. Everything else is untouched.
 

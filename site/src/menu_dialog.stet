@@ -17,7 +17,12 @@ pub view MenuDialog(on.close) {
 
   fn order(dish: Dish) {
     // Choosing the dish that's being eaten leaves it as it is, whatever another tab has kept since.
-    if dish != game.dish or game.outcome is :mouthful(_) { game.serve(dish) }
+    if dish != game.dish or game.outcome is :mouthful(_) {
+      game.serve(dish)
+    } else {
+      pantry.keep_choice(dish)
+    }
+
     on.close()
   }
 

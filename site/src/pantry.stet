@@ -28,9 +28,16 @@ pub fn keep_special(dish: Dish) {
   @board.set(Chalkboard(dish.puzzle))
 }
 
+// Makes this the dish that a reload serves, and leaves its unfinished meal alone.
+pub fn keep_choice(dish: Dish) {
+  put_on_table(dish)
+
+  // A reload would pass over a dish that another tab has finished.
+  if was_finished(dish) { forget_meal(dish.id) }
+}
+
 pub fn keep(dish: Dish, meal: Meal) {
-  _ = Storage.set(:session, table_key, dish.id)
-  _ = Storage.set(:local, table_key, dish.id)
+  put_on_table(dish)
   @has_failed = not (is_kept(dish) and Storage.set(:local, key_of(dish.id), pack(meal)))
 }
 
@@ -42,9 +49,17 @@ pub fn meal_of(dish: Dish) -> Meal { resume(dish.puzzle.plate, kept_text(dish)) 
 pub fn last_dish() -> Dish? {
   id = try (Storage.get(:session, table_key) else Storage.get(:local, table_key))
   dish = try (dishes.first_where(it => it.id == id) else shelf.fetch(id) else @special)
-  if dish.id != id { return none }
-  if unpack(dish.puzzle.plate, kept_text(dish))?.outcome() is some(:mouthful(_)) { return none }
+  if dish.id != id or was_finished(dish) { return none }
   dish
+}
+
+fn put_on_table(dish: Dish) {
+  _ = Storage.set(:session, table_key, dish.id)
+  _ = Storage.set(:local, table_key, dish.id)
+}
+
+fn was_finished(dish: Dish) -> Bool {
+  unpack(dish.puzzle.plate, kept_text(dish))?.outcome() is some(:mouthful(_))
 }
 
 // Specials share a key, which belongs to the one that a reload would find.
