@@ -78,17 +78,18 @@ pub fn my_dishes(tab: BrowserTab) -> Text {
   listed
 }
 
-// Keeps Crossroads under the names "No. 1" and so on, as another tab would, and returns their ids.
-pub fn stock_shelf(tab: BrowserTab, count: Int) -> List<Text> {
+// Keeps Crossroads under this name, as another tab would, and returns its id.
+pub fn shelve(tab: BrowserTab, name: Str, place: Int) -> Text {
   puzzle = Puzzle { plate: crossroads().plate, solution: [at("B5"), at("F5")] }
-  var ids = List<Text>()
-  for number in 1..=count {
-    name = "No. {number}"
-    dish = Dish { id: id_of(name, puzzle.plate), name, note: "", puzzle }
-    added = Moment.checked_from_ms(number) else panic("it's in 1970")
-    tab.store(:local, dish.id, preserve(dish, added))
-    ids.push(dish.id)
-  }
+  dish = Dish { id: id_of(name, puzzle.plate), name, note: "", puzzle }
+  added = Moment.checked_from_ms(place) else panic("it's in 1970")
+  tab.store(:local, dish.id, preserve(dish, added))
+  dish.id
+}
 
+// The same, under the names "No. 1" and so on.
+pub fn stock_shelf(tab: BrowserTab, count: Int) -> List<Text> {
+  var ids = List<Text>()
+  for number in 1..=count { ids.push(shelve(tab, "No. {number}", number)) }
   ids
 }

@@ -1,6 +1,6 @@
 import test_tabs { BrowserTab, becomes_true, css, open_tab, wait }
 import ./cook {
-  apply, enter_kitchen, kept_dishes, lay_crossroads, layers, my_dishes, serve, stock_shelf,
+  apply, enter_kitchen, kept_dishes, lay_crossroads, layers, my_dishes, serve, shelve, stock_shelf,
 }
 import ./diner { a_moment, choose, plate_label, seen, sit_down, text_of, twirl }
 import ./rules/kitchen as helpers { crossroads }
@@ -82,13 +82,33 @@ test "a friend on a phone is told how to play, with the whole plate in view" {
 
 test "a name comes through a link just as it was typed" {
   set_time_limit(2m)
-  name = "<b>Zoë & 麺</b> #1?"
+  name = each("<b>Zoë & 麺</b> #1?", "👩\u{200d}🍳")
   tab = sit_down()
   lay_crossroads(tab)
   tab.type("Name", name)
   serve(tab)
   friend = friend_opens(copy_link(tab))
   expect text_of(friend, ".dish h2") == name and my_dishes(friend) == "{name} | Par 2"
+}
+
+test "an invisible name is refused from the kitchen or a link, and one that's kept is damaged" {
+  set_time_limit(2m)
+  name = each("\u{200b}", "\u{3164}", "\u{2060} \u{200d}")
+  reason = "A dish needs a name of 1 to 24 characters."
+  tab = sit_down()
+  lay_crossroads(tab)
+  tab.type("Name", name)
+  serve(tab)
+  expect text_of(tab, "#remark.trouble") == reason
+  tab.visit(address_of(name, crossroads().plate))
+  wait(a_moment)
+  expect text_of(tab, ".complaint p") == "That link's dish can't be served. {reason}"
+  expect kept_dishes(tab).is_empty()
+
+  tab.store(:local, "table", shelve(tab, name, 1))
+  tab.reload()
+  expect text_of(tab, ".dish h2") == "One Twirl" and my_dishes(tab) == ""
+  expect kept_dishes(tab).is_empty()
 }
 
 test "a link to one of the sixteen serves the menu's dish, and adds nothing" {
