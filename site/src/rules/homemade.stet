@@ -32,6 +32,13 @@ pub fn id_of(name: Str, plate: Plate) -> Text {
 // A draft that needs only a par to be a dish.
 pub type Entree { pub readonly name: Text, pub readonly plate: Plate }
   claim not is_finished(@plate)
+  claim not is_invisible(@name)
+
+fn is_invisible(name: Str) -> Bool {
+  name.chars.all(
+    it => it.is_space() or unicode.category(it) == :control or unicode.is_default_ignorable(it)
+  )
+}
 
 pub fn Entree.new(draft: Draft) -> Entree fails Refusal {
   claim if succeeds {

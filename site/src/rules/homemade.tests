@@ -46,6 +46,35 @@ test "a name has 1 to 24 characters once it's trimmed, in any script" {
   }
 }
 
+fn characters_with(property: Str) -> List<Char> {
+  ranges = unicode.property_ranges(property) else panic("there's no such property")
+  var characters = List<Char>()
+  for at in 0..ranges.size by 2 {
+    for code in ranges[at]..=ranges[at + 1] { characters.push(Char.of(u32(code)) else continue) }
+  }
+
+  characters
+}
+
+test "no invisible character is a name by itself, and each is kept inside one" {
+  set_time_limit(2m)
+  var draft = crossroads()
+  for character in characters_with(each("White_Space", "Cc", "Default_Ignorable_Code_Point")) {
+    for name in ["{character}", "\u{200b}{character}\u{1}"] {
+      draft.name = name
+      expect Entree(draft) fails Refusal.bad_name
+    }
+
+    draft.name = "\u{200b}{character}a{character}\u{200b}"
+    expect Entree(draft).name == draft.name
+  }
+}
+
+test "a mark, a blank pattern or a private character is still a name" {
+  name = each("\u{301}", "\u{2800}", "\u{e000}", "\u{600}")
+  expect Entree(named(name)).name == name
+}
+
 test "the longest name and more noodle than a plate holds leave 300 characters of a link free" {
   // JSON takes six bytes for a control character.
   name = "\u{1}".repeat(23) + "e" + "\u{301}".repeat(408)
