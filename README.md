@@ -45,7 +45,7 @@ The menu opens it. A draft starts from an empty plate with no name, or from a co
 - **Until it's finished, the draft is as it was.** Whatever would drop a new noodle puts it back, and so does taking back all its squares. If it's finished along the same squares in the same order, that's no edit, and nothing is stored.
 - **Once it's finished,** every noodle has the flavor that it had, and only the toppings on bare squares are removed. It's on top at its new crossings. One that it had before keeps its order, even if that square was taken back and laid again.
 - **Undo** takes back each edit, even starting a new draft, until you leave or reload. A whole noodle is one edit, and so is a whole change to one, or a spell of typing. While a noodle is being laid, Undo takes back its last square, old or new.
-- **A dish needs two meatballs, and a name of 1 to 24 characters** once trimmed. A letter with its accents counts as one, and so does an emoji. So that it fits a link, a name also has at most 840 bytes, which is 24 of the longest emoji.
+- **A dish needs two meatballs, and a name of 1 to 24 characters** once trimmed. A letter with its accents counts as one, and so does an emoji. So that it fits a link, a name also has at most 840 bytes, which is 24 of the longest emoji. A name that's only white space, control characters and Unicode's default-ignorable characters is refused, as an empty one is, and a kept dish that has one counts as damaged.
 - **Serve looks four twirls ahead** for the par. If there's no finish that short, it says so and serves nothing. Cancel, an edit or leaving stops the search. On a plate that's covered in noodles, it took up to 8 seconds.
 
 ## My dishes, and links

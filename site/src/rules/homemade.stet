@@ -34,6 +34,7 @@ pub type Entree { pub readonly name: Text, pub readonly plate: Plate }
   claim not is_finished(@plate)
   claim not is_invisible(@name)
 
+// An empty name is invisible too.
 fn is_invisible(name: Str) -> Bool {
   name.chars.all(
     it => it.is_space() or unicode.category(it) == :control or unicode.is_default_ignorable(it)
@@ -47,7 +48,9 @@ pub fn Entree.new(draft: Draft) -> Entree fails Refusal {
 
   if draft.plate.toppings.count(it => it.kind == :meatball) < 2 { fail Refusal.too_few_meatballs }
   name = unicode.trim(draft.name)
-  if name.size > most_name_bytes or not (1 <= unicode.grapheme_count(name) <= longest_name) {
+  if name.size > most_name_bytes
+      or unicode.grapheme_count(name) > longest_name
+      or is_invisible(name) {
     fail Refusal.bad_name
   }
 
