@@ -11,10 +11,6 @@ Point at a square to see what a twirl would do, and click to make it. With a fin
 
 The page is written in Stet, whose pages are experimental. It has only been tried in Chromium.
 
-## A question for the owner
-
-**Should a noodle that's picked up come down on top at the crossings that it already had?** Its ticket says that it "goes down on top", but the kitchen must never change the order at a remaining crossing except by Swap. That rule was kept. So it goes on top at each new crossing, and stays under wherever it was under before.
-
 ## How the brief was read
 
 [SPEC.md](SPEC.md) leaves these open.
@@ -113,16 +109,19 @@ The kitchen:
 - **Only Swap changes the order at a crossing that remains,** and only at the one that's pressed. It puts the other strand on top there, and moves nothing.
 - A new noodle is on top all along its path. Removing a noodle takes just the toppings that it leaves bare.
 - Either end of a noodle picks up the whole of it, to be led on from that end.
+- **Each step of a drag gives just what one press would, or two in turn.** It's never stopped where a press would get through, or while either way round a diagonal corner is open. Which way it tries first is only tested.
+- A press never adds squares on a slant from the noodle's last.
 - **Changing a noodle leaves every other noodle as it was.** None changes its place in the order of age, which gives the flavors.
 - A changed noodle runs along the squares that it was given, is on top at its new crossings, and keeps its order at the old ones. If it runs just where it did before, it's accepted and the draft is the same.
 - **Changing a noodle loses no topping whose square still has a noodle,** and removes the rest.
 - Every draft obeys the kitchen's rules on noodles and toppings. A plate is accepted as a draft exactly when it obeys them.
-- The rest of editing is only tested: which squares your presses and drags add, that the noodle you picked up is the one that's changed, and that one you don't finish leaves the draft as it was. It's also only tested that a fair edit is never refused, and that any other gets the right reason.
+- The rest of editing is only tested: which squares a press adds, which ones a pointer is taken to have dragged over, that the noodle you picked up is the one that's changed, and that one you don't finish leaves the draft as it was. It's also only tested that a fair edit is never refused, and that any other gets the right reason.
 
 Links and homemade dishes:
 
 - **A link reads back with the name, noodles, flavors, crossings' order and toppings that were sent,** for any plate that obeys the kitchen's rules. That the sixteen and the specials obey them, and that the same par is found again, are only tested.
 - If a link or a draft matches a dish that's already on the menu, that dish is served in its place. The matching is only tested, so it isn't proved that you're served the plate that was sent or laid.
+- No homemade dish has a name that's all invisible characters, whatever a link or storage says. Which characters those are, and that other names are accepted, are only tested.
 - **A homemade dish can be finished in its par and no fewer,** whatever a link or storage says. That par is at most four, and the search gives up only if there's no finish within four.
 
 What the player is told:
@@ -149,8 +148,11 @@ What the player is told:
 - Which squares make up the plate, and that the menu's and the chef's noodles cross in pairs and at right angles.
 - **The order of strands in the picture.** Page tests read the pixel at each crossing that no topping hides, on every dish before each twirl of its solution. They also read one dish's crossings while the fork winds, and follow one strand's tip across another. At the crossings that toppings do hide along those solutions, they read the hoop, in windows 1280 and 390 wide.
 - **The preview.** Its routes are compared with the twirl for every square of every dish: as served, along its solution, and while it's eaten at random. Its pixels are read on one dish for the routes, one for the toppings that would leave, and two for the clashes.
-- **What the browser keeps.** Page tests try reloads, new tabs, damage and full storage. Two tabs also play, undo, start over and reload at random, and are compared with a plain model, scores and all.
+- **What the browser keeps.** Page tests try reloads, new tabs, damage and full storage. Two tabs also choose, play, undo, start over, reload and are replaced at random, and are compared with a plain model, scores and all. The warning that a dish isn't kept is compared with what a reload does, after another tab has cooked, chosen, removed or damaged one.
 - **The kitchen.** Edits at random are compared with a plain model that has no heights. Page tests lay and serve a dish by mouse, by finger and by keys, and try Undo, the refusals and stopping a search. They also pick a noodle up in those three ways, read the picture while it's held, and put it back by Drop noodle, Escape, Undo, another tool, a new draft, leaving and a reload.
+- **Drags that cut corners,** by mouse and by finger. Every noodle on the menu is traced with its bends cut, and drags at random are compared with pressing each square in turn.
+- **Double clicks.** Each button of the menu, the verdict, the help and the kitchen is double-clicked in a window 1280 wide, and double-tapped in one 390 wide.
+- **That a link which isn't served changes nothing.** What the page says and keeps is compared before and after, at the table, in the kitchen and under a dialog.
 - **My dishes and links:** the rules for names, which plates count as the same, that dishes share no meal or score, the limit of twelve, removal, two tabs, a link's length, and links that are cut off or altered. The times above were measured by hand.
 - The page around the rules: that it passes them the right plate and shows their answers, the wording of its sentences, Undo, the controls, the layout, the labels, and the rest of the picture. Page tests play every dish, and read back the figures and some of the canvas's pixels.
 
@@ -160,6 +162,6 @@ The sound switch is tested, but nobody has listened to the sounds.
 
 - site/src/rules has the game, the solver, the chef, the menu, the kitchen's draft, and the kept forms of a meal (leftovers), a special (chalkboard), a draft or a link (postcard) and one of My dishes (homemade), with no vars or views. The longer lemmas are in its proofs folder.
 - site/src/picture paints a scene on the canvas, and has no vars either.
-- The rest of site/src has the page's state (game, pantry, kitchen, shelf, sharing, aim, hint and sound) and its views.
+- The rest of site/src has the page's state (game, pantry, kitchen, shelf, sharing, overlay, aim, hint and sound) and its views.
 
 It uses Stet's look, icons, dialog, shortcuts, toasts and undo. It leaves out widgets/menus, since the menu here is a gallery of pictures and not a dropdown, and extra/data_table, since the noodles' lengths are a small bar chart with nothing to sort or select. It leaves out tooltips too, since every button has a label. Only a copied link gets a toast, since the other messages have to stay for as long as they're true.
