@@ -36,10 +36,11 @@ pub type Entree { pub readonly name: Text, pub readonly plate: Plate }
 
 // An empty name is invisible too.
 fn is_invisible(name: Str) -> Bool {
-  name.chars.all(
-    it => it.is_space() or unicode.category(it) == :control or unicode.is_default_ignorable(it)
-  )
+  name.chars.all(it => it.is_space() or is_control(it) or unicode.is_default_ignorable(it))
 }
+
+// `unicode.category` would add its whole table to the page.
+fn is_control(character: Char) -> Bool { character is '\u{0}'..='\u{1f}' | '\u{7f}'..='\u{9f}' }
 
 pub fn Entree.new(draft: Draft) -> Entree fails Refusal {
   claim if succeeds {
