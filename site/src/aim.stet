@@ -19,8 +19,7 @@ data Click { x: F64, y: F64, time: F64 }
 // The latest on anything but the plate.
 var last_click: Click? = none
 
-// A double click's halves are within this many milliseconds, and a finger's within this many
-// pixels.
+// How far apart the halves of a double click or tap can be, in milliseconds and in pixels.
 const double_click_time = 500.0
 const double_click_reach = 60.0
 
@@ -30,8 +29,7 @@ pub fn note_click(event: PointerEvent) {
   @last_click = Click { x: event.client_x, y: event.client_y, time: event.time_stamp }
 }
 
-// The first half may have closed a dialog or moved the page, and so left the plate under the
-// second.
+// The first click may have closed a dialog or moved the page, and left the plate under the second.
 fn is_second_click(event: PointerEvent) -> Bool {
   first = @last_click else return false
   event.time_stamp - first.time < double_click_time
@@ -69,6 +67,8 @@ fn drag(from: Square, to: Square) {
 pub fn release(event: PointerEvent) {
   // A drag that's let go at a corner hasn't yet taken in that square.
   if @pressing == event.id { slide_to(square_under(event)) }
+
+  // That can have canceled the press.
   if @pressing != event.id { return }
   @pressing = none
   if @before_drag.take() is some(path) {

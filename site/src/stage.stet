@@ -70,7 +70,7 @@ pub view Stage() {
     on.mount={await keep_painted(element)}
     on.pointerdown={aim.press(event)}
     on.pointermove={aim.follow(event)}
-    // The page takes any that it hears for a click on something else.
+    // If this reached the page, it would count as a click on something other than the plate.
     on.pointerup={
       event.stop_propagation()
       aim.release(event)
