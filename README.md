@@ -74,6 +74,17 @@ The menu opens it. A draft starts from an empty plate with no name, or from a co
 - **The preview** turns the toppings that would leave into pale outlines. It marks a square as a clash, with a red ring and a cross, exactly when the twirl would end with an olive and a meatball there.
 - **The rows' and columns' labels** are dark, and in type of at least 11 pixels in a window 390 wide.
 
+## Limits
+
+- A screen reader is told that a held noodle's squares are bare.
+- A held noodle is drawn on top, even where it will go back under.
+- An edit in a tab with an old draft overwrites a newer draft.
+- Cook a special replaces an unfinished special without asking.
+- Holding Z runs on from a held noodle into earlier edits.
+- A thirteenth dish from a link doesn't survive a reload.
+- If another tab removes a dish and adds it again, this tab's warning goes while its meal is still unkept.
+- A drag whose first move leaves the plate starts where it comes back on.
+
 ## What's proved
 
 The proofs hold for every plate and every square. They're about the game's rules, and not the page around them. So it's only tested that a press reaches the right rule, that the right text is stored and fetched, and that the answer is worded and drawn correctly. Unless it's said below, it isn't proved that an answer comes at all.
