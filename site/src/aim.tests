@@ -66,6 +66,20 @@ test "the arrows aim from the middle, stop at the rim, and say what's there" {
   expect text_of(tab, "#aimed") == "C1: bare plate"
 }
 
+test "an arrow with Ctrl or Alt doesn't aim, and a right click doesn't twirl" {
+  tab = sit_down()
+  for key in ["ctrl+down", "alt+down"] {
+    tab.press(key)
+    expect text_of(tab, "#aimed") == ""
+  }
+
+  point(tab, "E5")
+  tab.right_click(css("#plate"))
+  expect text_of(tab, "#twirls") == "0"
+  twirl(tab, "E5")
+  expect text_of(tab, ".verdict p") == "You took 1 twirl. It can't be done in fewer."
+}
+
 test "a dish can be played with keys alone" {
   tab = sit_down()
   for key in ["left", "left", "space"] { tab.press(key) }

@@ -133,3 +133,10 @@ test "the plate can be pressed half a second later, or at once in another place"
     expect text_of(tab, "#twirls") == "1"
   }
 }
+
+test "keys twirl at once after a click on a button" {
+  tab = sit_down()
+  choose(tab, "Tricolore")
+  for key in ["left", "enter"] { tab.press(key) }
+  expect seen(tab) == "Tricolore | 1 | E5, H2, E4"
+}

@@ -89,6 +89,36 @@ test "a drag that's let go in the very corner of a square ends on that square" {
   expect routes(tab) == ["B3 C3"]
 }
 
+test "a drag that's stopped goes on once it finds a way, and its complaint goes" {
+  set_time_limit(2m)
+  tab = sit_down()
+  lay_crossroads(tab)
+  tab.click("Noodle")
+  point(tab, "C4")
+  tab.pointer_down()
+  for name in ["C5", "D5"] { point(tab, name) }
+  expect text_of(tab, "#remark.trouble")
+    == "Noodles can only meet at C5 if both pass straight through, at right angles."
+  point(tab, "C6")
+  tab.pointer_up()
+  expect tab.count(css(".trouble")) == 0 and routes(tab)[2..] == ["C4 C5 C6"]
+  expect layers(tab, "C5") == "Beet noodle over Egg noodle"
+}
+
+test "a drag that's let go off the grid leaves the squares that were pressed before it" {
+  set_time_limit(2m)
+  tab = sit_down()
+  enter_kitchen(tab)
+  apply(tab, "Noodle", "B3 D3")
+  tab.pointer_down()
+  point(tab, "D6")
+  tab.point_at(css("#plate"), 5.0, 5.0)
+  tab.pointer_up()
+  expect text_of(tab, "#remark") == "Press the next square, or D3 again to finish the noodle."
+  drag_along(tab, "D3 F3")
+  expect routes(tab) == ["B3 C3 D3 E3 F3"] and layers(tab, "D5") == "bare plate"
+}
+
 fn is_bend(path: [Square], at: Int) -> Bool {
   0 < at < path.size - 1
     and path[at - 1].row != path[at + 1].row

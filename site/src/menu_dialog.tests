@@ -29,6 +29,18 @@ test "the menu keeps the best attempt at each dish" {
   expect [1, 2, 3].map(place => tab.count(css(".choice:nth-child({place}) .earned"))) == [2, 0, 3]
 }
 
+test "two twirls over par earn one star, and the last dish leads on to a special" {
+  set_time_limit(2m)
+  tab = sit_down()
+  twirl(tab, "A7 A7 E5")
+  expect text_of(tab, ".verdict :is(h2, p)") == "Buono! | You took 3 twirls. It can be done in 1."
+  expect tab.count(css(".verdict .earned")) == 1
+  choose(tab, "Nonna's Knot")
+  twirl(tab, "F3 C1 B3 F7 B4")
+  expect text_of(tab, ".verdict button") == "Play again | Cook a special"
+  expect tab.is_focused("Cook a special")
+}
+
 test "a spoiled mouthful earns nothing" {
   tab = sit_down()
   choose(tab, "Hold the Olives")

@@ -1,6 +1,6 @@
 // Picking a noodle up again by its end.
 import test_tabs { BrowserTab, css, open_blank_tab }
-import ./cook { apply, copy_dish, drag_along, enter_kitchen, layers, my_dishes, serve }
+import ./cook { apply, copy_dish, drag_along, enter_kitchen, kept_dishes, layers, my_dishes, serve }
 import ./diner {
   choose, click_square, egg, meatball, olive, plate_label, point, seen, shows, sit_down, text_of,
   tomato, touch, twirl, walk,
@@ -213,6 +213,20 @@ test "another tool finishes a copy's shortened noodle, and the menu's own dish s
   tab.click("Menu")
   tab.click(css(".choices > .choice strong", text: "Hold the Olives"))
   expect noodles(tab) == "Egg 31" and plate_label(tab).ends_with("Olives: H4, D8.")
+}
+
+test "Serve finishes a noodle that's held, and serves nothing while it can't" {
+  set_time_limit(2m)
+  tab = at_crossroads(sit_down())
+  press(tab, "E9 G9 G5")
+  serve(tab)
+  expect text_of(tab, "#remark.trouble")
+    == "Noodles can only meet at G5 if both pass straight through, at right angles."
+  expect tab.is_enabled("Drop noodle") and kept_dishes(tab).is_empty()
+  press(tab, "G3")
+  serve(tab)
+  expect text_of(tab, ".dish h2, #par") == "Crossroads | 4" and noodles(tab) == "Egg 9 Tomato 17"
+  expect layers(tab, "G5") == "meatball over Tomato noodle over Egg noodle"
 }
 
 test "the tool's advice and How to play mention it" {

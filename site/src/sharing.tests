@@ -49,6 +49,16 @@ test "a link serves its dish without the sender's twirls, and acts once" {
   }
 }
 
+// Links like this one have been sent, so it's written out and not made by today's code.
+const old_link = "/#dish=eyJuYW1lIjoiQ3Jvc3Nyb2FkcyIsIm5vb2RsZXMiOlsiU1V0TlQxQlRWVmRaIiwiQ1JzdFAxRmpkWWVaIl0sInRvcHBpbmdzIjoiU2xTSCJ9"
+
+test "an old link still serves its dish, and is copied as the same text" {
+  tab = friend_opens(old_link)
+  expect seen(tab) == "Crossroads | 0 | B5, G5" and text_of(tab, "#par") == "2"
+  expect layers(tab, "E5") == "Tomato noodle over Egg noodle"
+  expect copy_link(tab) == old_link
+}
+
 test "a noodle that was picked up and lengthened plays the same from a link" {
   set_time_limit(2m)
   tab = sit_down()

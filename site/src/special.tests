@@ -108,6 +108,17 @@ test "the card says at once that another tab has replaced its special" {
   expect plate_label(first) == older and second.count(css("#unkept")) == 0
 }
 
+test "a special that storage has no room for is served with a warning, and a reload loses it" {
+  set_time_limit(2m)
+  tab = sit_down()
+  tab.set_storage_full(true)
+  tab.click("Menu")
+  order_special(tab)
+  expect text_of(tab, "#unkept") == "This browser couldn't keep your meal."
+  tab.reload()
+  expect text_of(tab, ".dish h2") == "One Twirl"
+}
+
 test "a special that couldn't be kept doesn't leave its twirls to the one before it" {
   set_time_limit(2m)
   tab = sit_down()
