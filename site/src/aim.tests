@@ -6,7 +6,7 @@ import ./diner {
 }
 import ./picture/layout { Layout }
 import ./picture/point as geometry { center_of, polar }
-import ./rules/menu { dishes }
+import ./rules/helpers { dish_named }
 import ./rules/plate { Plate }
 import ./rules/square { all_squares }
 
@@ -250,7 +250,7 @@ fn pale_toppings(tab: BrowserTab, served: Plate) -> Text {
 test "pointing turns the toppings that would leave pale, and not those that would stay" {
   tab = sit_down()
   choose(tab, "Amatriciana")
-  served = dishes[9].puzzle.plate
+  served = dish_named("Amatriciana").puzzle.plate
   point(tab, "E6")
   expect pale_toppings(tab, served) == "B6 I6 F6 A6 G2 C9"
   expect shows(tab, "F9", meatball) and shows(tab, "H4", olive)

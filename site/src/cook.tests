@@ -4,7 +4,7 @@ import ./diner { a_moment, choose, click_square, pixel_of, point, text_of }
 import ./rules/chef { Puzzle }
 import ./rules/dish { Dish }
 import ./rules/homemade { id_of, preserve }
-import ./rules/kitchen as helpers { at, crossroads }
+import ./rules/helpers { at, crossroads }
 
 pub fn enter_kitchen(tab: BrowserTab) {
   tab.click("Menu")

@@ -1,7 +1,7 @@
 // What a person does at the table, for the page tests to share.
 import test_tabs { BrowserTab, TestColor, css, open_blank_tab, open_tab, wait }
 import ./picture/point { Point }
-import ./rules/kitchen { at }
+import ./rules/helpers { at }
 
 // Most tests ask for reduced motion, so that a twirl is over at once.
 pub fn sit_down(is_animated: Bool = false) -> BrowserTab {

@@ -5,7 +5,7 @@ import ./diner {
   choose, click_square, egg, meatball, olive, plate_label, point, seen, shows, sit_down, text_of,
   tomato, touch, twirl, walk,
 }
-import ./rules/kitchen { crossroads }
+import ./rules/helpers { crossroads }
 import ./rules/postcard { Postcard }
 
 with test_tabs

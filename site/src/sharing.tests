@@ -3,8 +3,7 @@ import ./cook {
   apply, enter_kitchen, kept_dishes, lay_crossroads, layers, my_dishes, serve, shelve, stock_shelf,
 }
 import ./diner { a_moment, choose, plate_label, seen, sit_down, text_of, twirl }
-import ./rules/kitchen as helpers { crossroads }
-import ./rules/menu { dishes }
+import ./rules/helpers { crossroads, dish_named }
 import ./rules/plate { Plate }
 
 with test_tabs
@@ -194,7 +193,7 @@ test "a link that's cut off or altered is refused, and nothing changes" {
     ),
     (address_of("x".repeat(25), plate), "{unfit} A dish needs a name of 1 to 24 characters."),
     (
-      address_of("Monday Lunch", dishes[14].puzzle.plate),
+      address_of("Monday Lunch", dish_named("Sunday Lunch").puzzle.plate),
       "{unfit} There's no finish within 4 twirls.",
     ),
   ] {
@@ -348,7 +347,8 @@ test "a link that the browser won't copy is shown" with Copier = LockedClipboard
   expect not tab.is_visible("The link is copied.")
   wait(10s)
   expect tab.is_focused(css(".share input"))
-  expect tab.value(css(".share input")).ends_with(address_of("One Twirl", dishes[0].puzzle.plate))
+  expect tab.value(css(".share input"))
+    .ends_with(address_of("One Twirl", dish_named("One Twirl").puzzle.plate))
   choose(tab, "Tricolore")
   expect tab.count(css(".share input")) == 0
 }

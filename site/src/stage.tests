@@ -7,7 +7,7 @@ import ./diner {
 import ./picture/flavor { flavor_of }
 import ./picture/layout { along, distance_to }
 import ./picture/point as geometry { Point, center_of, polar }
-import ./rules/kitchen as helpers { at }
+import ./rules/helpers { at, dish_named }
 import ./rules/meal { after_pulls, twirled }
 import ./rules/menu { dishes }
 import ./rules/plate { Plate }
@@ -71,7 +71,7 @@ test "every dish shows the same strand on top at each crossing, from one twirl t
 test "the same strand stays on top while the fork winds" {
   set_time_limit(5m)
   tab = sit_down(is_animated: true)
-  dish = dishes.first_where(it => it.name == "Arcobaleno") else panic("no such dish")
+  dish = dish_named("Arcobaleno")
   choose(tab, dish.name)
   var plate = dish.puzzle.plate
   for fork in dish.puzzle.solution {
@@ -126,7 +126,7 @@ test "the picture stays sharp as the window moves from screen to screen" {
     tab.resize(1280, 800, pixel_ratio: ratio)
     wait(200ms)
     expect tab.attribute(css("#plate"), "width") == pixels
-    expect_upper_strands(tab, crossings_of(dishes[0].puzzle.plate))
+    expect_upper_strands(tab, crossings_of(dish_named("One Twirl").puzzle.plate))
   }
 }
 
@@ -167,11 +167,12 @@ fn hoop_colors(tab: BrowserTab, served: Plate, square: Square) -> List<Text> {
 test "the meatball in F2 has a hoop of the Tomato noodle, for as long as the Egg crosses there" {
   tab = sit_down()
   tab.resize(each(1280, 390), 800)
-  choose(tab, "Nonna's Knot")
+  knot = dish_named("Nonna's Knot")
+  choose(tab, knot.name)
   for (fork, count) in [("F3", 4), ("C1", 0)] {
     twirl(tab, fork)
     tab.hover(css("h1"))
-    expect hoop_colors(tab, dishes[15].puzzle.plate, at("F2")).count(it => it == tomato) == count
+    expect hoop_colors(tab, knot.puzzle.plate, at("F2")).count(it => it == tomato) == count
   }
 }
 

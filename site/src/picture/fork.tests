@@ -1,4 +1,4 @@
-import ../rules/kitchen { at, cook }
+import ../rules/helpers { at, cook }
 
 test "the fork has a loop of the right color for each square that it has wound" {
   plate = cook(["A5 RRRR", "A6 RRRR"], "")

@@ -1,4 +1,4 @@
-import ../rules/kitchen { at, cook }
+import ../rules/helpers { at, cook }
 import ./point { square_at }
 
 test "the curve passes through each of the noodle's squares in turn" {

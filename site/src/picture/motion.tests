@@ -1,4 +1,4 @@
-import ../rules/kitchen { at, cook, places }
+import ../rules/helpers { at, cook, places }
 
 fn motion_at(seconds: F64) -> Motion {
   Motion { start: cook(["A5 RRRRRRRR"], "A5 I5"), fork: at("F5"), mouthful: none, seconds }

@@ -1,5 +1,4 @@
-import ./kitchen { at, special }
-import ./menu { dishes }
+import ./helpers { at, dish_named, special }
 
 test "a special reads back as it was cooked" {
   set_time_limit(5m)
@@ -30,7 +29,7 @@ test "a damaged special is dropped" {
 }
 
 test "a special that has lost the olives that blocked a shorter way is dropped" {
-  dish = dishes.first_where(it => it.name == "Puttanesca") else panic("no such dish")
+  dish = dish_named("Puttanesca")
   var board = Chalkboard(dish.puzzle)
   expect board.puzzle() == dish.puzzle
   board.toppings.retain(it => it.kind == :meatball)

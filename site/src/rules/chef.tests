@@ -1,16 +1,9 @@
-import ./kitchen { has_clear_crossings }
+import ./helpers { has_clear_crossings, special }
 import ./meal { Meal }
 import ./model { fewest_twirls }
 
-fn keep_inventing(seed: Int, order: Order) -> Puzzle {
-  var rng = random.new(seed)
-  loop {
-    if invent(edit rng, order) is some(puzzle) { return puzzle }
-  }
-}
-
 test "an invented puzzle has what was ordered, and can be finished in par but no sooner" {
-  puzzle = keep_inventing(each(0..12), Order { noodles: 3, meatballs: 3, olives: 4, par: 3 })
+  puzzle = special(each(0..12), order: Order { noodles: 3, meatballs: 3, olives: 4, par: 3 })
   expect puzzle.plate.toppings.count(it => it.kind == :meatball) == 3
   expect Set.of(puzzle.plate.toppings.map(it => it.square)).size == 7
 
@@ -25,7 +18,7 @@ test "an invented puzzle has what was ordered, and can be finished in par but no
 
 test "a special has what the page orders, and brute force finds the same par" {
   set_time_limit(5m)
-  puzzle = keep_inventing(each(0..12), special_order)
+  puzzle = special(each(0..12))
   (noodles, toppings) = (puzzle.plate.noodles, puzzle.plate.toppings)
   expect noodles.size == 4 and has_clear_crossings(noodles)
   expect toppings.count(it => it.kind == :meatball) == 4 and toppings.size == 9

@@ -1,5 +1,5 @@
 import random
-import ./kitchen { at, crossroads, has_clear_crossings, places, squares }
+import ./helpers { at, crossroads, dish_named, has_clear_crossings, places, squares }
 import ./menu { dishes }
 import ./square { Direction, all_squares }
 
@@ -38,7 +38,7 @@ test "a topping needs a noodle and a square to itself, which may be a crossing" 
 }
 
 test "there's no sixth noodle, seventh meatball or eighth olive" {
-  full = Draft("", dishes[15].puzzle.plate)
+  full = Draft("", dish_named("Nonna's Knot").puzzle.plate)
   expect full.with_noodle(squares("C9 D9")) fails Refusal.too_many_noodles
   kind = each(Kind.meatball, Kind.olive)
   expect full.with_topping(Topping { kind, square: at("A5") }) fails Refusal.too_many(_)
@@ -83,7 +83,7 @@ fn try_lead(draft: Draft, path: [Square], target: Square) -> Text {
 
 test "a noodle that's picked up is led by the same rules as a new one" {
   set_time_limit(2m)
-  draft = Draft("", dishes[each(0, 3, 15)].puzzle.plate)
+  draft = Draft("", dish_named(each("One Twirl", "All Change", "Nonna's Knot")).puzzle.plate)
   for noodle in draft.plate.noodles {
     whole = noodle.path().reversed()
     rest = draft.without_noodle(whole[0])

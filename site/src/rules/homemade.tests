@@ -1,4 +1,4 @@
-import ./kitchen { at, cook, crossroads, squares }
+import ./helpers { at, cook, crossroads, squares }
 import ./menu { dishes }
 
 fn served(draft: Draft) -> Dish fails Refusal {

@@ -1,4 +1,4 @@
-import ./kitchen { at, cook, places }
+import ./helpers { at, cook, places }
 
 fn row_five() -> Plate { cook(["A5 RRRRRRRR"], "A5 G5", olives: "I5") }
 

@@ -1,5 +1,5 @@
 import random
-import ./kitchen { at, cook }
+import ./helpers { at, cook }
 
 test "meatballs are linked through a chain of crossings, until a link is eaten" {
   plate = cook(["B7 RRrRR", "E2 DDDDDD", "B3 RRrRR"], "B3 B7")

@@ -1,4 +1,4 @@
-import ./kitchen { at, cook, places }
+import ./helpers { at, cook, places }
 
 fn along_row_five(meatballs: Str, olives: Str = "") -> Meal {
   Meal(cook(["A5 RRRRRRRR"], meatballs, olives: olives))

@@ -1,11 +1,11 @@
-import ./kitchen { has_clear_crossings }
+import ./helpers { dish_named, has_clear_crossings }
 import ./meal { Meal }
 import ./model { fewest_twirls }
 import ./plate { Plate }
 import ./solver { solve }
 
 expect Set.of(dishes.map(dish => dish.name)).size == dishes.size
-expect [2, 3, 4, 9].map(twirls => dishes[1].stars(twirls)) == [3, 2, 1, 1]
+expect [2, 3, 4, 9].map(twirls => dish_named("Hold the Olives").stars(twirls)) == [3, 2, 1, 1]
 
 test "each dish has clear crossings, and its solution ends in a mouthful" {
   puzzle = dishes[each(0..dishes.size)].puzzle
@@ -35,7 +35,7 @@ test "trying every twirl in a second model of the game gives each dish the same 
 
 test "the notes that say what the olives cost are right" {
   (name, with_olives, without) = each(("Puttanesca", 3, 1), ("Arrabbiata", 4, 2))
-  puzzle = (dishes.first_where(dish => dish.name == name) else panic("no such dish")).puzzle
+  puzzle = dish_named(name).puzzle
   plain = Plate.serve(
     puzzle.plate.noodles,
     puzzle.plate.toppings.filter(it => it.kind == :meatball),

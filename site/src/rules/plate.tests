@@ -1,4 +1,4 @@
-import ./kitchen { at, cook, places }
+import ./helpers { at, cook, places }
 
 // The noodle along row 5 goes under the one down column E.
 fn crossing(meatballs: Str) -> Plate { cook(["A5 RRRrRRRR", "E1 DDDDDDDD"], meatballs) }

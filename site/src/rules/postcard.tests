@@ -1,4 +1,4 @@
-import ./kitchen { cook, crossroads, special }
+import ./helpers { cook, crossroads, special }
 import ./menu { dishes }
 import ./square { all_squares }
 

@@ -1,5 +1,5 @@
 import random
-import ./kitchen { at, cook }
+import ./helpers { at, cook }
 import ./model { fewest_twirls }
 import ./plate { Kind, Topping }
 import ./tangle { tangle }

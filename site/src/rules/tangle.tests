@@ -1,4 +1,4 @@
-import ./kitchen { has_clear_crossings }
+import ./helpers { has_clear_crossings }
 
 test "a tangle stays on the plate, and its crossings are clear" {
   var rng = random.new(each(0..30))

@@ -1,7 +1,9 @@
-// Helpers that the tests share.
+// Squares, plates and dishes for the tests to share. diner.tests and cook.tests drive the page.
 import random
-import ./chef { Puzzle, invent, special_order }
+import ./chef { Order, Puzzle, invent, special_order }
+import ./dish { Dish }
 import ./draft { Draft }
+import ./menu { dishes }
 import ./noodle { Noodle }
 import ./plate { Kind, Plate, Topping }
 import ./recipe { Recipe }
@@ -27,10 +29,14 @@ pub fn crossroads() -> Draft {
   draft
 }
 
-pub fn special(seed: Int) -> Puzzle {
+pub fn dish_named(name: Str) -> Dish {
+  dishes.first_where(it => it.name == name) else panic("there's no such dish")
+}
+
+pub fn special(seed: Int, order: Order = special_order) -> Puzzle {
   var rng = random.new(seed)
   loop {
-    if invent(edit rng, special_order) is some(puzzle) { return puzzle }
+    if invent(edit rng, order) is some(puzzle) { return puzzle }
   }
 }
 
