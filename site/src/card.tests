@@ -1,14 +1,8 @@
-import test_tabs { BrowserTab, becomes_true, css, wait }
-import ./cook { stock_shelf }
-import ./diner { a_moment, choose, plate_label, sit_down, text_of }
+import test_tabs { BrowserTab, css, wait }
+import ./cook { remove_dish, stock_shelf }
+import ./diner { a_moment, choose, order_special, plate_label, sit_down, text_of }
 
 with test_tabs
-
-fn cook_special(tab: BrowserTab) {
-  tab.click("Menu")
-  tab.click("Cook a special")
-  expect becomes_true(10s, () => tab.count(css("dialog")) == 0)
-}
 
 fn on_table(tab: BrowserTab) -> Text { "{text_of(tab, ".dish h2")} | {plate_label(tab)}" }
 
@@ -17,10 +11,10 @@ test "whatever another tab does, the card warns exactly when a reload would lose
   tab = sit_down()
   _ = stock_shelf(tab, 12)
   dish = each("Chef's Special", "No. 1", "Tricolore")
+  tab.click("Menu")
   if dish == "Chef's Special" {
-    cook_special(tab)
+    order_special(tab)
   } else {
-    tab.click("Menu")
     wait(a_moment)
     tab.click(css(".choice strong", text: dish))
   }
@@ -28,13 +22,11 @@ test "whatever another tab does, the card warns exactly when a reload would lose
   before = on_table(tab)
   other = sit_down()
   match each("cook", "remove", "choose", "damage") {
-    "cook" => cook_special(other)
-    "remove" => {
+    "cook" => {
       other.click("Menu")
-      wait(a_moment)
-      other.click("Remove No. 1")
-      other.click(css("dialog.confirm button", text: "Remove"))
+      order_special(other)
     }
+    "remove" => remove_dish(other, "No. 1")
     "choose" => choose(other, "Carbonara")
     else => for key in other.stored_keys(:local) { other.store(:local, key, "spilled sauce") }
   }

@@ -59,6 +59,13 @@ pub fn layers(tab: BrowserTab, name: Str) -> Text {
   text_of(tab, "#aimed")["A1: ".size..]
 }
 
+// Each noodle's flavor and length.
+pub fn noodles(tab: BrowserTab) -> Text {
+  tab.texts(css(".lengths li > :is(:first-child, .sum)"))
+    .map(it => "{it.cut_text(" +").0}")
+    .join(" ")
+}
+
 pub fn serve(tab: BrowserTab) {
   tab.click("Serve")
   wait(a_moment)
@@ -76,6 +83,14 @@ pub fn my_dishes(tab: BrowserTab) -> Text {
   listed = text_of(tab, ".mine .choice > :is(strong, small)")
   tab.click("Close")
   listed
+}
+
+pub fn remove_dish(tab: BrowserTab, name: Str, answer: Str = "Remove") {
+  tab.click("Menu")
+  wait(a_moment)
+  tab.click("Remove {name}")
+  tab.click(css("dialog.confirm button", text: answer))
+  tab.click("Close")
 }
 
 // Keeps Crossroads under this name, as another tab would, and returns its id.

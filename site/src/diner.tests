@@ -1,5 +1,5 @@
 // What a person does at the table, for the page tests to share.
-import test_tabs { BrowserTab, TestColor, css, open_blank_tab, open_tab, wait }
+import test_tabs { BrowserTab, TestColor, becomes_true, css, open_blank_tab, open_tab, wait }
 import ./picture/point { Point }
 import ./rules/helpers { at }
 
@@ -78,6 +78,25 @@ pub fn walk(tab: BrowserTab, route: Str) {
 pub fn choose(tab: BrowserTab, dish: Str) {
   tab.click("Menu")
   tab.click(css(".choice strong", text: dish))
+}
+
+// The menu or a verdict has to be offering one.
+pub fn order_special(tab: BrowserTab) {
+  tab.click("Cook a special")
+  expect becomes_true(10s, () => tab.count(css("dialog, .verdict")) == 0)
+  expect text_of(tab, ".dish h2, #twirls, #par") == "Chef's Special | 0 | 3"
+}
+
+pub fn hear_hint(tab: BrowserTab) -> Text {
+  tab.click("Hint")
+  expect becomes_true(10s, () => text_of(tab, "#remark") != "The waiter is thinking…")
+  text_of(tab, "#remark")
+}
+
+pub fn follow_hint(tab: BrowserTab) {
+  hint = hear_hint(tab)
+  advice = hint.strip_prefix("Try ") else panic("the hint names no square")
+  twirl(tab, advice.cut('.').0)
 }
 
 pub fn text_of(tab: BrowserTab, selector: Str) -> Text { tab.texts(css(selector)).join(" | ") }

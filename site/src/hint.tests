@@ -1,21 +1,15 @@
-import test_tabs { BrowserTab, becomes_true, css, wait }
-import ./diner { choose, color_beside, sit_down, text_of, twirl }
+import test_tabs { css, wait }
+import ./diner { choose, color_beside, follow_hint, hear_hint, sit_down, text_of, twirl }
 import ./rules/menu { dishes }
 
 with test_tabs
-
-fn hear_hint(tab: BrowserTab) -> Text {
-  tab.click("Hint")
-  expect becomes_true(10s, () => text_of(tab, "#remark") != "The waiter is thinking…")
-  text_of(tab, "#remark")
-}
 
 test "following the hints earns every star on the menu" {
   set_time_limit(5m)
   tab = sit_down()
   for index, dish in dishes {
     if index > 0 { tab.click("Next dish") }
-    for _ in dish.puzzle.solution { twirl(tab, hear_hint(tab)[4..6]) }
+    for _ in dish.puzzle.solution { follow_hint(tab) }
   }
 
   tab.click("Menu")
@@ -71,7 +65,7 @@ test "a player who opens differently but can still make par is shown how" {
   twirl(tab, "D2")
   expect hear_hint(tab) == "Try B3. You can finish in 4 more twirls."
   twirl(tab, "B3")
-  for _ in 0..3 { twirl(tab, hear_hint(tab)[4..6]) }
+  for _ in 0..3 { follow_hint(tab) }
   expect text_of(tab, ".verdict p") == "You took 5 twirls. It can't be done in fewer."
 }
 

@@ -1,5 +1,5 @@
-import test_tabs { BrowserTab, css }
-import ./cook { apply, copy_dish, drag_along, enter_kitchen, lay_crossroads, layers }
+import test_tabs { css }
+import ./cook { apply, copy_dish, drag_along, enter_kitchen, lay_crossroads, layers, noodles }
 import ./diner {
   choose, egg, olive, pixel_of, plate_label, point, shows, sit_down, text_of, tomato, twirl,
 }
@@ -129,8 +129,6 @@ test "a press that's held while the cook leaves doesn't twirl" {
   expect text_of(tab, "#twirls") == "0"
 }
 
-fn noodles(tab: BrowserTab) -> Text { text_of(tab, ".lengths li > :first-child") }
-
 const beet = "#c9508a"
 
 test "a noodle is laid on top by presses or a drag, and one Undo removes it" {
@@ -144,20 +142,20 @@ test "a noodle is laid on top by presses or a drag, and one Undo removes it" {
       "drag" => drag_along(tab, "C4 C5 C6")
       else => {
         apply(tab, "Noodle", "C4 C5 C6")
-        expect shows(tab, "C4", beet) and noodles(tab) == "Egg | Tomato"
+        expect shows(tab, "C4", beet) and noodles(tab) == "Egg 9 Tomato 9"
         tab.click(way)
       }
     }
 
     expect layers(tab, "C5") == "Beet noodle over Egg noodle" and shows(tab, "C5", beet)
     tab.click("Undo")
-    expect noodles(tab) == "Egg | Tomato" and not shows(tab, "C4", beet)
+    expect noodles(tab) == "Egg 9 Tomato 9" and not shows(tab, "C4", beet)
   }
 
   tab.reload()
   enter_kitchen(tab)
   expect plate_label(tab) == "The plate. Meatballs: B5, G5. Olives: E8."
-  expect noodles(tab) == "Egg | Tomato" and layers(tab, "E5") == "Tomato noodle over Egg noodle"
+  expect noodles(tab) == "Egg 9 Tomato 9" and layers(tab, "E5") == "Tomato noodle over Egg noodle"
 }
 
 test "a noodle that breaks a rule gets its reason, whether it's pressed or dragged" {
@@ -184,7 +182,7 @@ test "a noodle that breaks a rule gets its reason, whether it's pressed or dragg
   expect text_of(tab, "#remark.trouble") == "A noodle needs two squares or more."
   for squares in ["C4 C5 D5 D7", "C5 C6 C7"] {
     drag_along(tab, squares)
-    expect text_of(tab, "#remark.trouble") == askew and noodles(tab) == "Egg | Tomato"
+    expect text_of(tab, "#remark.trouble") == askew and noodles(tab) == "Egg 9 Tomato 9"
   }
 }
 

@@ -1,9 +1,11 @@
 // Picking a noodle up again by its end.
-import test_tabs { BrowserTab, css, open_blank_tab }
-import ./cook { apply, copy_dish, drag_along, enter_kitchen, kept_dishes, layers, my_dishes, serve }
+import test_tabs { BrowserTab, css }
+import ./cook {
+  apply, copy_dish, drag_along, enter_kitchen, kept_dishes, layers, my_dishes, noodles, serve,
+}
 import ./diner {
-  choose, click_square, egg, meatball, olive, plate_label, point, seen, shows, sit_down, text_of,
-  tomato, touch, twirl, walk,
+  choose, click_square, egg, meatball, olive, plate_label, point, seen, shows, sit_down,
+  sit_down_with_phone, text_of, tomato, touch, twirl, walk,
 }
 import ./rules/helpers { crossroads }
 import ./rules/postcard { Postcard }
@@ -24,13 +26,6 @@ fn press(tab: BrowserTab, steps: Str) {
   for step in steps.words() {
     if step == "z" { tab.click("Undo") } else { click_square(tab, step) }
   }
-}
-
-// Each noodle's flavor and length.
-fn noodles(tab: BrowserTab) -> Text {
-  tab.texts(css(".lengths li > :is(:first-child, .sum)"))
-    .map(it => "{it.cut_text(" +").0}")
-    .join(" ")
 }
 
 fn expect_tomato_to_g9(tab: BrowserTab) {
@@ -57,11 +52,7 @@ test "a noodle is lengthened by presses, a drag or keys, in one edit" {
 
 test "a noodle is lengthened by a finger's drag, in a window 390 wide" {
   set_time_limit(2m)
-  tab = open_blank_tab()
-  tab.add_touch_screen()
-  tab.resize(390, 800)
-  tab.visit("/")
-  _ = at_crossroads(tab)
+  tab = at_crossroads(sit_down_with_phone())
   touch(tab, "E9", "G9")
   expect_tomato_to_g9(tab)
 }

@@ -1,6 +1,8 @@
-import test_tabs { BrowserTab, css, open_blank_tab, wait }
+import test_tabs { BrowserTab, css, wait }
 import ./cook { apply, copy_dish, enter_kitchen, kept_dishes, lay_crossroads, serve }
-import ./diner { a_moment, choose, seen, sit_down, text_of, touch, twirl, walk }
+import ./diner {
+  a_moment, choose, follow_hint, seen, sit_down, sit_down_with_phone, text_of, touch, twirl, walk,
+}
 
 with test_tabs
 
@@ -24,11 +26,7 @@ test "Crossroads is laid, served and finished by mouse" {
 
 test "Crossroads is laid, served and finished by finger, in a window 390 wide" {
   set_time_limit(2m)
-  tab = open_blank_tab()
-  tab.add_touch_screen()
-  tab.resize(390, 800)
-  tab.set_reduced_motion(true)
-  tab.visit("/")
+  tab = sit_down_with_phone()
   for button in ["Menu", "Kitchen"] { tab.tap(button) }
   touch(tab, "A5", "I5")
   for name in "E1 E2 E3 E4 E5 E6 E7 E8 E9 E9".words() { touch(tab, name, name) }
@@ -107,11 +105,7 @@ test "a dish of par 4 is served and hinted at, and one that takes five isn't" {
   apply(tab, "Remove topping", "G4 F6 H4 D8")
   apply(tab, "Meatball", "B2 H8")
   serve(tab)
-  for _ in 0..4 {
-    tab.click("Hint")
-    twirl(tab, text_of(tab, "#remark")[4..6])
-  }
-
+  for _ in 0..4 { follow_hint(tab) }
   expect text_of(tab, "#par") == "4" and tab.count(css(".verdict .earned")) == 3
   tab.click("Play again")
   twirl(tab, "B4 B4")

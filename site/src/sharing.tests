@@ -1,8 +1,10 @@
-import test_tabs { BrowserTab, becomes_true, css, open_tab, wait }
+import test_tabs { BrowserTab, css, open_tab, wait }
 import ./cook {
   apply, enter_kitchen, kept_dishes, lay_crossroads, layers, my_dishes, serve, shelve, stock_shelf,
 }
-import ./diner { a_moment, choose, plate_label, seen, sit_down, text_of, twirl }
+import ./diner {
+  a_moment, choose, follow_hint, order_special, plate_label, seen, sit_down, text_of, twirl,
+}
 import ./rules/helpers { crossroads, dish_named }
 import ./rules/plate { Plate }
 
@@ -128,21 +130,17 @@ test "a link to one of the sixteen serves the menu's dish, and adds nothing" {
   expect text_of(friend, ".dish h2, #par") == "Nonna's Knot | 5" and kept_dishes(friend).is_empty()
 }
 
-fn one_into_a_special(tab: BrowserTab) -> Text {
-  tab.click("Menu")
-  tab.click("Cook a special")
-  expect becomes_true(10s, () => tab.count(css("dialog")) == 0)
-  fresh = plate_label(tab)
-  tab.click("Hint")
-  twirl(tab, text_of(tab, "#remark")[4..6])
-  fresh
-}
-
 test "a link to a special joins My dishes, unless it's this browser's own latest" {
   set_time_limit(3m)
   (tab, friend) = (sit_down(), friend_opens("/"))
-  sent = one_into_a_special(tab)
-  expect one_into_a_special(friend) != sent
+  for player in [tab, friend] {
+    player.click("Menu")
+    order_special(player)
+  }
+
+  sent = plate_label(tab)
+  expect plate_label(friend) != sent
+  for player in [tab, friend] { follow_hint(player) }
   own = plate_label(friend)
   link = copy_link(tab)
   friend.visit(link)

@@ -1,5 +1,7 @@
-import test_tabs { BrowserTab, css, wait }
-import ./cook { apply, enter_kitchen, kept_dishes, lay_crossroads, my_dishes, serve, stock_shelf }
+import test_tabs { css, wait }
+import ./cook {
+  apply, enter_kitchen, kept_dishes, lay_crossroads, my_dishes, remove_dish, serve, stock_shelf,
+}
 import ./diner { a_moment, choose, seen, sit_down, text_of, twirl }
 
 with test_tabs
@@ -31,14 +33,6 @@ test "two dishes of one name have their own meals, and serving one again adds no
   expect seen(tab) == "Crossroads | 1 | B5, E5" and kept_dishes(tab).size == 2
 }
 
-fn remove_dish(tab: BrowserTab, name: Str, answer: Str) {
-  tab.click("Menu")
-  wait(a_moment)
-  tab.click("Remove {name}")
-  tab.click(css("dialog.confirm button", text: answer))
-  tab.click("Close")
-}
-
 test "a dish is removed with its meal after confirming, and can still be played, in any tab" {
   set_time_limit(2m)
   tab = sit_down()
@@ -46,9 +40,9 @@ test "a dish is removed with its meal after confirming, and can still be played,
   serve(tab)
   twirl(tab, "B5")
   remover = if each(true, false) { tab } else { sit_down() }
-  remove_dish(remover, "Crossroads", "Cancel")
+  remove_dish(remover, "Crossroads", answer: "Cancel")
   expect my_dishes(tab) == "Crossroads | Par 2" and tab.count(css("#unkept")) == 0
-  remove_dish(remover, "Crossroads", "Remove")
+  remove_dish(remover, "Crossroads")
   expect text_of(tab, "#twirls, #unkept") == "1 | This dish isn't kept."
   twirl(tab, "F5")
   expect tab.count(css(".verdict .earned")) == 3 and my_dishes(tab) == ""
@@ -77,7 +71,7 @@ test "a thirteenth dish is served unkept, until one is removed and it's served a
   expect text_of(tab, ".dish h2, #unkept")
     == "Crossroads | This dish isn't kept. My dishes is full."
   expect kept_dishes(tab) == twelve.sorted()
-  remove_dish(tab, "No. 3", "Remove")
+  remove_dish(tab, "No. 3")
   enter_kitchen(tab)
   serve(tab)
   expect tab.count(css("#unkept")) == 0

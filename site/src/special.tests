@@ -1,13 +1,7 @@
-import test_tabs { BrowserTab, becomes_true, css, wait }
-import ./diner { choose, plate_label, sit_down, text_of, twirl }
+import test_tabs { BrowserTab, css, wait }
+import ./diner { choose, follow_hint, order_special, plate_label, sit_down, text_of, twirl }
 
 with test_tabs
-
-fn order_special(tab: BrowserTab) {
-  tab.click("Cook a special")
-  expect becomes_true(10s, () => tab.count(css("dialog, .verdict")) == 0)
-  expect text_of(tab, ".dish h2, #twirls, #par") == "Chef's Special | 0 | 3"
-}
 
 test "a special can be finished in par, isn't scored, and leads to a different one" {
   tab = sit_down()
@@ -29,11 +23,6 @@ test "choosing another dish cancels a special that's still cooking" {
   choose(tab, "Tricolore")
   wait(2s)
   expect text_of(tab, ".dish h2") == "Tricolore"
-}
-
-fn follow_hint(tab: BrowserTab) {
-  tab.click("Hint")
-  twirl(tab, text_of(tab, "#remark")[4..6])
 }
 
 fn one_into_a_special(tab: BrowserTab) {
