@@ -210,6 +210,14 @@ test "a reload, Start over and Undo leave the scores alone, even with a better f
 data Seat { dish: Int = 0, forks: List<Square> = [], before_start_over: List<Square> = [] }
 data Kept { forks: List<List<Square>>, best: List<Int?> }
 
+type Step = reload | replace_tab | choose_either | choose_showing | start_over | undo | twirl
+
+// A step is drawn from these, so one that's repeated comes up more often.
+const steps: List<Step> = [
+  :reload, :choose_either, :choose_either, :start_over, :undo, :undo, :twirl, :twirl, :twirl,
+  :twirl, :replace_tab, :reload, :choose_showing,
+]
+
 fn plate_after(dish: Int, forks: [Square]) -> Plate {
   var plate = dishes[dish].puzzle.plate
   for fork in forks { plate = twirled(plate, fork) }
@@ -224,6 +232,19 @@ fn Kept.serve(self, dish: Int) -> Seat {
   Seat { dish, forks: if is_won(dish, @forks[dish]) { [] } else { @forks[dish] } }
 }
 
+// `last` is the dish that was last chosen or played.
+fn Kept.reload(self, last: Int?) -> Seat {
+  @serve(match last {
+    some(dish) if not is_won(dish, @forks[dish]) => dish
+    else => @best.find(none) else 0
+  })
+}
+
+fn expect_to_show(tab: BrowserTab, seat: Seat) {
+  expect text_of(tab, ".dish h2, #twirls") == "{dishes[seat.dish].name} | {seat.forks.size}"
+  expect plate_label(tab).ends_with(words.toppings(plate_after(seat.dish, seat.forks)))
+}
+
 test "two tabs that play at random agree with a plain model of what's kept" {
   set_time_limit(5m)
   var rng = random.new(each(0..4))
@@ -235,45 +256,40 @@ test "two tabs that play at random agree with a plain model of what's kept" {
 
   for _ in 0..60 {
     which = rng.below(2)
-    step = rng.below(13)
-    if step == 10 {
+    step = steps[rng.below(steps.size)]
+    if step == :replace_tab {
       tabs[which].close()
       tabs[which] = sit_down()
       own[which] = none
     }
 
     tab = tabs[which]
-    if step is 0 | 10 | 11 {
-      tab.reload()
-      seats[which] = kept.serve(match own[which] else latest {
-        some(dish) if not is_won(dish, kept.forks[dish]) => dish
-        else => kept.best.find(none) else 0
-      })
-    }
-
     var seat = seats[which]
-    was = copy seat
     match step {
-      0 | 10 | 11 => {}
-      1 | 2 | 12 => {
-        dish = if step == 12 { seat.dish } else { rng.below(2) }
+      :reload | :replace_tab => {
+        tab.reload()
+        seat = kept.reload(own[which] else latest)
+      }
+      :choose_either | :choose_showing => {
+        // The tabs choose between the menu's first two dishes, so that they often share a meal.
+        dish = if step == :choose_showing { seat.dish } else { rng.below(2) }
         choose(tab, dishes[dish].name)
         if dish != seat.dish or is_won(dish, seat.forks) { seat = kept.serve(dish) }
         kept.forks[dish] = kept.serve(dish).forks
       }
-      3 => {
+      :start_over => {
         tab.press("r")
         if not seat.forks.is_empty() {
           seat = Seat { dish: seat.dish, before_start_over: seat.forks }
         }
       }
-      4 | 5 => {
+      :undo => {
         tab.press("z")
         if seat.forks.pop() is none {
           seat = Seat { dish: seat.dish, forks: seat.before_start_over }
         }
       }
-      else => {
+      :twirl => {
         // The verdict covers a finished plate.
         if is_won(seat.dish, seat.forks) { continue }
         plate = plate_after(seat.dish, seat.forks)
@@ -290,19 +306,15 @@ test "two tabs that play at random agree with a plain model of what's kept" {
       }
     }
 
-    if seat != was { kept.forks[seat.dish] = seat.forks }
-    if seat != was or step is 1 | 2 | 12 {
+    has_played = seat != seats[which] and step is not (:reload | :replace_tab)
+    if has_played { kept.forks[seat.dish] = seat.forks }
+    if has_played or step is :choose_either | :choose_showing {
       own[which] = seat.dish
       latest = seat.dish
     }
 
     seats[which] = seat
-    for index, sat in seats {
-      expect text_of(tabs[index], ".dish h2, #twirls")
-        == "{dishes[sat.dish].name} | {sat.forks.size}"
-      expect plate_label(tabs[index]).ends_with(words.toppings(plate_after(sat.dish, sat.forks)))
-    }
-
+    for index, sat in seats { expect_to_show(tabs[index], sat) }
     scores = json.decode<Scores>(tab.stored(:local, "scores") else "\{}")
     expect dishes.map(dish => scores.best.get(dish.name)) == kept.best
   }
