@@ -35,12 +35,12 @@ fn perform(chosen: Action) {
     :hint => hint.ask()
     :menu => overlay.open(:menu)
     :help => overlay.open(:help)
-    :pick_up(tool) => {
-      kitchen.pick_up(tool)
+    :choose_tool(tool) => {
+      kitchen.choose_tool(tool)
       Window.focus("plate")
     }
     :undo_edit => kitchen.take_back()
-    :drop_noodle => kitchen.set_path([])
+    :drop_noodle => kitchen.drop_noodle()
   }
 }
 

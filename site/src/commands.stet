@@ -2,7 +2,15 @@
 import widgets/shortcuts { Command }
 import ./kitchen { Tool }
 
-pub type Action = undo | start_over | hint | menu | help | pick_up(Tool) | undo_edit | drop_noodle
+pub type Action =
+  | undo
+  | start_over
+  | hint
+  | menu
+  | help
+  | choose_tool(Tool)
+  | undo_edit
+  | drop_noodle
 
 pub const commands: List<Command<Action>> = [
   Command { id: :undo, label: "Undo", keys: "z" },
@@ -19,5 +27,5 @@ pub const kitchen_commands: List<Command<Action>> = Tool.all.map(command_for) + 
 ]
 
 fn command_for(tool: Tool) -> Command<Action> {
-  Command { id: :pick_up(tool), label: tool.label, keys: "{Int(tool) + 1}" }
+  Command { id: :choose_tool(tool), label: tool.label, keys: "{Int(tool) + 1}" }
 }

@@ -1,10 +1,10 @@
 // What a person does in the kitchen, for the page tests to share.
 import test_tabs { BrowserTab, css, wait }
 import ./diner { a_moment, choose, click_square, pixel_of, point, text_of }
-import ./rules/chef { Puzzle }
 import ./rules/dish { Dish }
-import ./rules/homemade { id_of, preserve }
 import ./rules/helpers { at, crossroads }
+import ./rules/homemade { id_of, preserve }
+import ./rules/puzzle { Puzzle }
 
 pub fn enter_kitchen(tab: BrowserTab) {
   tab.click("Menu")

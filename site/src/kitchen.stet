@@ -54,7 +54,7 @@ pub fn leave() {
   @is_naming = false
   aim.forget()
   Window.focus("plate")
-  set_path([])
+  drop_noodle()
 }
 
 pub action serve() {
@@ -73,21 +73,21 @@ pub fn finish_and_serve() {
   if @refusal is none { serve() }
 }
 
-pub fn pick_up(chosen: Tool) {
+pub fn choose_tool(chosen: Tool) {
   @tool = chosen
   finish_noodle()
   @path = []
 }
 
 pub fn use_tool(square: Square) {
-  _ = change_to(match @tool {
-    :noodle => return if @path.last() == square { finish_noodle() } else { lead_to(square) }
-    :swap => @draft.swapped(square)
-    :meatball => @draft.with_topping(Topping { kind: :meatball, square })
-    :olive => @draft.with_topping(Topping { kind: :olive, square })
-    :remove_topping => @draft.without_topping(square)
-    :remove_noodle => @draft.without_noodle(square)
-  }) catch reason {
+  _ = match @tool {
+    :noodle => if @path.last() == square { finish_noodle() } else { lead_to(square) }
+    :swap => change_to(@draft.swapped(square))
+    :meatball => change_to(@draft.with_topping(Topping { kind: :meatball, square }))
+    :olive => change_to(@draft.with_topping(Topping { kind: :olive, square }))
+    :remove_topping => change_to(@draft.without_topping(square))
+    :remove_noodle => change_to(@draft.without_noodle(square))
+  } catch reason {
     @refusal = reason
   }
 }
@@ -107,7 +107,10 @@ pub fn end_drag(end: Square?, before: [Square]) {
   if @is_laying { @path = before }
 }
 
-pub fn set_path(squares: [Square]) {
+// A noodle that was picked up goes back as it was.
+pub fn drop_noodle() { set_path([]) }
+
+fn set_path(squares: [Square]) {
   @path = squares
   @refusal = none
   serve.stop()
@@ -123,7 +126,7 @@ pub fn finish_noodle() {
   }
 
   // Storing a draft that hasn't changed would lose another tab's edit.
-  if next == @draft { set_path([]) } else { change_to(next) }
+  if next == @draft { drop_noodle() } else { change_to(next) }
 }
 
 pub fn start_empty() { change_to(Draft.empty()) }

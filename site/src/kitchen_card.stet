@@ -27,7 +27,7 @@ pub view KitchenHeading() {
 pub view KitchenControls() {
   <div class="tools" role="group" aria-label="Tools">
     for tool in Tool.all {
-      <button aria-pressed={tool == kitchen.tool} on.click={kitchen.pick_up(tool)}>
+      <button aria-pressed={tool == kitchen.tool} on.click={kitchen.choose_tool(tool)}>
         {tool.label}
       </button>
     }
@@ -47,7 +47,7 @@ pub view KitchenControls() {
     <button disabled={not kitchen.can_undo} on.click={kitchen.take_back()}>
       <Icon name={icons.undo_2}/>"Undo"
     </button>
-    <button disabled={not kitchen.is_laying} on.click={kitchen.set_path([])}>"Drop noodle"</button>
+    <button disabled={not kitchen.is_laying} on.click={kitchen.drop_noodle()}>"Drop noodle"</button>
     <button disabled={not kitchen.is_laying} on.click={kitchen.finish_noodle()}>
       "Finish noodle"
     </button>

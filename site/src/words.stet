@@ -3,7 +3,7 @@ import ./hint { Advice }
 import ./picture/flavor { flavor_of }
 import ./rules/draft { Refusal, most_noodles, most_of }
 import ./rules/homemade { highest_par, longest_name }
-import ./rules/links { are_linked, is_split }
+import ./rules/joins { are_joined, is_split }
 import ./rules/meal { Meal, is_hopeless }
 import ./rules/plate { Kind, Plate }
 import ./rules/square { Square }
@@ -69,7 +69,7 @@ fn progress(meal: Meal) -> Remark {
       text: "An olive has joined a meatball at {square.name()}. Undo that twirl.",
       is_trouble: true,
     }
-    :scattered if not are_linked(meal.plate) => Remark {
+    :scattered if not are_joined(meal.plate) => Remark {
       text: "The noodles no longer link the meatballs. Undo, or start over.",
       is_trouble: true,
     }

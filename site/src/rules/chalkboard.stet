@@ -1,9 +1,10 @@
 // A special as the browser keeps it.
 import json { Json }
-import ./chef { Puzzle, finishes, special_order }
+import ./chef { special_order }
 import ./meal { is_shortest_finish }
 import ./noodle { Noodle, Piece }
 import ./plate { Plate, Topping }
+import ./puzzle { Puzzle, finishes }
 import ./solver { solve }
 import ./square { Square }
 

@@ -4,6 +4,7 @@ import random { Rng }
 import ./meal { is_finished, is_shortest_finish, outcome_of, played, takes_more_than, twirled }
 import ./noodle { Noodle }
 import ./plate { Plate, Topping }
+import ./puzzle { Puzzle, finishes }
 import ./solver { solve }
 import ./square { Square, all_squares }
 import ./tangle { tangle }
@@ -14,29 +15,6 @@ pub data Order { noodles: Int, meatballs: Size, olives: Size, par: Int } where p
 
 // What the page orders. A higher par would take too long to confirm while the player waits.
 pub const special_order = Order { noodles: 4, meatballs: 4, olives: 5, par: 3 }
-
-// A plate, and a shortest way to finish it.
-pub data Puzzle { plate: Plate, solution: List<Square> }
-
-pub fn Puzzle.par(self) -> Int { @solution.size }
-
-// The rest of the solution, if this plate is one that it passes through.
-pub fn Puzzle.solution_from(self, plate: Plate) -> List<Square>? {
-  claim if result is some(rest) {
-    not rest.is_empty() and played(plate, rest) == played(@plate, @solution)
-  }
-
-  var reached = copy @plate
-  for index, fork in @solution {
-    // The rest of the solution still ends on the same plate.
-    invariant played(reached, @solution[index..]) == played(@plate, @solution)
-
-    if reached == plate { return @solution[index..] }
-    reached = twirled(reached, fork)
-  }
-
-  none
-}
 
 const rehearsals = 60
 
@@ -68,20 +46,6 @@ pub fn invent(edit rng: Rng, order: Order) -> Puzzle? {
   if not finishes(plate, solution) { return none }
   proof olives_never_help(searched, plate, order.par - 1)
   Puzzle { plate, solution }
-}
-
-// Whether these twirls take the plate from scattered to a mouthful.
-pub fn finishes(plate: Plate, forks: [Square]) -> Bool {
-  claim result == (outcome_of(plate) == :scattered and is_finished(played(plate, forks)))
-
-  var reached = copy plate
-  for done, fork in forks {
-    invariant played(reached, forks[done..]) == played(plate, forks)
-
-    reached = twirled(reached, fork)
-  }
-
-  outcome_of(plate) == :scattered and outcome_of(reached) is :mouthful(_)
 }
 
 fn garnish(noodles: [Noodle], meatballs: [Square], olives: [Square]) -> Plate {

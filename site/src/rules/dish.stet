@@ -1,5 +1,5 @@
 // A puzzle with a name, and how an attempt at it is rated.
-import ./chef { Puzzle }
+import ./puzzle { Puzzle }
 import ./recipe { Recipe }
 import ./square { Square }
 

@@ -1,11 +1,12 @@
 // Squares, plates and dishes for the tests to share. diner.tests and cook.tests drive the page.
 import random
-import ./chef { Order, Puzzle, invent, special_order }
+import ./chef { Order, invent, special_order }
 import ./dish { Dish }
 import ./draft { Draft }
 import ./menu { dishes }
 import ./noodle { Noodle }
 import ./plate { Kind, Plate, Topping }
+import ./puzzle { Puzzle }
 import ./recipe { Recipe }
 import ./square { Square, all_squares }
 import ./tangle { runs_across }

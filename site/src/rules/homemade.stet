@@ -1,12 +1,12 @@
 // How a draft becomes a dish, and that dish as the browser keeps it.
 import json { Json }
 import unicode
-import ./chef { Puzzle, finishes }
 import ./dish { Dish, homemade_prefix }
 import ./draft { Draft, Refusal }
-import ./meal { is_finished, is_shortest_finish, outcome_of, takes_more_than }
+import ./meal { is_finished, is_shortest_finish, takes_more_than }
 import ./plate { Plate }
 import ./postcard { Postcard }
+import ./puzzle { Puzzle, finishes }
 import ./solver { Search, solve }
 import ./square { Square }
 

@@ -1,6 +1,6 @@
 // Finds the fewest twirls that finish a plate, for par and for hints.
 import ./fingerprint { Fingerprint, is_left_from, tells_apart, twirl_keeps_to_paths }
-import ./links { are_linked }
+import ./joins { are_joined }
 import ./meal {
   is_finished, is_hopeless, is_shortest_finish, outcome_of, played, played_one_more,
   takes_more_than, twirled,
@@ -118,7 +118,7 @@ fn Search.consider(edit self, take lead: Lead) {
   claim is_known(old lead.plate, old lead.forks.size, @found)
 
   proof seeing_one_more(self, lead)
-  if @seen.put(Fingerprint(lead.plate)) and are_linked(lead.plate) {
+  if @seen.put(Fingerprint(lead.plate)) and are_joined(lead.plate) {
     proof stays_tried(@found, @found + [lead], @most_twirls)
     @found = proof_only(@found + [lead])
     @leads.push_back(lead)

@@ -7,7 +7,7 @@ import ./square { Square, grid_size }
 // Whether each square is inside, by the square's number.
 type Region = [Bool; grid_size * grid_size]
 
-pub fn are_linked(plate: Plate) -> Bool {
+pub fn are_joined(plate: Plate) -> Bool {
   claim result == not is_split(plate)
   claim result or is_hopeless(plate)
 
@@ -27,13 +27,13 @@ pub fn are_linked(plate: Plate) -> Bool {
 fn reach(noodles: [Noodle], start: Square) -> Region {
   proved require start.is_on_plate()
   claim result[start.number()] and is_sealed(result, noodles)
-  claim is_joined(result, noodles, start)
+  claim hangs_together(result, noodles, start)
   claim terminates
 
   var is_reached: Region = [false; grid_size * grid_size]
   is_reached[start.number()] = true
   while noodles.first_where(noodle => leads_out(noodle, is_reached)) is some(next) {
-    invariant is_reached[start.number()] and is_joined(is_reached, noodles, start)
+    invariant is_reached[start.number()] and hangs_together(is_reached, noodles, start)
     decreases count_outside(is_reached)
 
     prove every region: Region {
@@ -44,7 +44,7 @@ fn reach(noodles: [Noodle], start: Square) -> Region {
 
     spec before = is_reached
     for done, piece in next.pieces {
-      invariant is_reached[start.number()] and is_joined(is_reached, noodles, start)
+      invariant is_reached[start.number()] and hangs_together(is_reached, noodles, start)
       invariant count_outside(is_reached) < count_outside(before)
         or (is_reached == before
           and every position in 0..done { before[next.pieces[position].square.number()] })
@@ -84,7 +84,7 @@ spec fn is_sealed(region: Region, noodles: [Noodle]) -> Bool {
 spec fn count_outside(region: Region) -> Int { region.count(is_inside => not is_inside) }
 
 // No part of the region can be sealed off from `start`.
-spec fn is_joined(region: Region, noodles: [Noodle], start: Square) -> Bool {
+spec fn hangs_together(region: Region, noodles: [Noodle], start: Square) -> Bool {
   start.is_on_plate() and every other: Region {
     if is_sealed(other, noodles) {
       every number, is_inside in region {

@@ -1,25 +1,0 @@
-import random
-import ./helpers { at, cook }
-
-test "meatballs are linked through a chain of crossings, until a link is eaten" {
-  plate = cook(["B7 RRrRR", "E2 DDDDDD", "B3 RRrRR"], "B3 B7")
-  expect are_linked(plate)
-  expect not are_linked(twirled(plate, at("E5")))
-}
-
-test "a chain of five noodles needs every link, in whatever order they were laid" (seed: Int) {
-  var chain: List<Text> = ["A3 RR", "C2 dDD", "B5 rRR", "E4 dDD", "D7 rRR"]
-  var rng = random.new(seed)
-  rng.shuffle(edit chain)
-  expect are_linked(cook(chain, "A3 G7"))
-  expect not are_linked(cook(chain[1..], "A3 G7"))
-}
-
-test "noodles that lie side by side aren't linked" {
-  expect not are_linked(cook(["A5 RRRR", "A6 RRRR"], "B5 B6"))
-}
-
-test "a meatball on bare plate is cut off, and an olive doesn't count" {
-  expect not are_linked(cook(["A5 RRRR"], each("F5 A5", "A5 F5")))
-  expect are_linked(cook(["A5 RRRR"], "A5 E5", olives: "F5"))
-}
