@@ -7,6 +7,7 @@ import ./rules/plate { Topping }
 import ./rules/postcard { Postcard, read_code }
 import ./rules/square { Square }
 import ./serving { serve_draft }
+import ./words
 
 pub table Tool   | label: Str       | advice: Str {
   noodle         | "Noodle"         | "Drag to lay a noodle, or press its squares in turn. Start at a noodle's end to pick it up again."
@@ -22,7 +23,9 @@ const draft_key = "draft"
 pub var is_open = false
 pub var draft = Draft.empty()
 pub var tool = Tool.noodle
-pub var refusal: Refusal? = none
+
+// Why the latest edit or Serve was refused.
+pub var refusal: Text? = none
 
 // The squares of the noodle that's being laid, which don't change the draft until it's finished.
 pub var path = List<Square>()
@@ -60,8 +63,8 @@ pub fn leave() {
 pub action serve() {
   skip if running
 
-  await serve_draft(@draft) catch reason {
-    @refusal = reason
+  await serve_draft(@draft) catch flaw {
+    @refusal = words.why_unserved(flaw)
     return
   }
 
@@ -88,17 +91,19 @@ pub fn use_tool(square: Square) {
     :remove_topping => change_to(@draft.without_topping(square))
     :remove_noodle => change_to(@draft.without_noodle(square))
   } catch reason {
-    @refusal = reason
+    refuse(reason)
   }
 }
 
 pub fn lead_to(square: Square) {
-  _ = set_path(@draft.lead(@path, square)) catch reason { @refusal = reason }
+  _ = set_path(@draft.lead(@path, square)) catch reason { refuse(reason) }
 }
 
 // A drag that has been stopped keeps the reason that stopped it, until it finds a way on.
 pub fn drag_to(square: Square) {
-  _ = set_path(@draft.drag(@path, square)) catch reason { @refusal = @refusal else reason }
+  _ = set_path(@draft.drag(@path, square)) catch reason {
+    if @refusal is none { refuse(reason) }
+  }
 }
 
 // Lays the noodle that has been dragged to `end`, or else goes back to the path before the drag.
@@ -120,7 +125,7 @@ pub fn finish_noodle() {
   @refusal = none
   if not @is_laying { return }
   next = @draft.with_path(@path) catch reason {
-    @refusal = reason
+    refuse(reason)
     if reason == :too_short { @path = [] }
     return
   }
@@ -132,7 +137,7 @@ pub fn finish_noodle() {
 pub fn start_empty() { change_to(Draft.empty()) }
 
 pub fn start_from(dish: Dish) {
-  _ = change_to(Draft(dish.name, dish.puzzle.plate)) catch reason { @refusal = reason }
+  _ = change_to(Draft(dish.name, dish.puzzle.plate)) catch reason { refuse(reason) }
 }
 
 pub fn rename(name: Str) {
@@ -149,6 +154,8 @@ pub fn take_back() {
     settle()
   }
 }
+
+fn refuse(reason: Refusal) { @refusal = words.why_refused(reason) }
 
 fn change_to(next: Draft) {
   if next != @draft { @history.record(@draft) }

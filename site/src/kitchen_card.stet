@@ -4,7 +4,6 @@ import ./game
 import ./kitchen { Tool }
 import ./rules/draft { most_noodles, most_of }
 import ./rules/plate { Kind }
-import ./words
 
 fn stock(kind: Kind) -> Text {
   "{kitchen.draft.plate.toppings.count(it => it.kind == kind)} of {most_of(kind)} {kind.name}s"
@@ -34,7 +33,7 @@ pub view KitchenControls() {
   </div>
   <p id="remark" role="status" class.trouble={kitchen.refusal is not none}>
     if kitchen.refusal is some(refusal) {
-      {words.reason(refusal)}
+      {refusal}
     } else if kitchen.serve.running {
       "Searching for the par…"
     } else if kitchen.path.last() is some(tip) {

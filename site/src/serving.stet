@@ -2,13 +2,13 @@
 import ./game
 import ./pantry
 import ./rules/dish { Dish }
-import ./rules/draft { Draft, Refusal }
-import ./rules/homemade { Entree, Tasting, id_of }
+import ./rules/draft { Draft }
+import ./rules/homemade { Entree, Flaw, Tasting, id_of }
 import ./rules/menu { dishes }
 import ./shelf
 
 // Nothing is served or added until the last wait is over, so it's safe to stop this.
-pub fn serve_draft(draft: Draft) fails Refusal {
+pub fn serve_draft(draft: Draft) fails Flaw {
   entree = Entree(draft)
   if find_on_menu(entree.id()) is some(known) { return game.serve(known) }
   dish = await taste(entree)
@@ -22,7 +22,7 @@ fn find_on_menu(id: Str) -> Dish? {
 }
 
 // Some plates take far longer to try than others, so the search goes by the clock in taking breaks.
-fn taste(entree: Entree) -> Dish fails Refusal {
+fn taste(entree: Entree) -> Dish fails Flaw {
   var tasting = Tasting(entree)
   loop {
     await sleep(1ms)

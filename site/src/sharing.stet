@@ -39,8 +39,8 @@ pub action open(code: Text) {
 
   @complaint = none
   draft = read_code(code) else return complain("That link is damaged, so nothing has changed.")
-  await serve_draft(draft) catch reason {
-    return complain("That link's dish can't be served. {words.reason(reason)}")
+  await serve_draft(draft) catch flaw {
+    return complain("That link's dish can't be served. {words.why_unserved(flaw)}")
   }
 
   overlay.close()

@@ -2,7 +2,7 @@
 import ./hint { Advice }
 import ./picture/flavor { flavor_of }
 import ./rules/draft { Refusal, most_noodles, most_of }
-import ./rules/homemade { highest_par, longest_name }
+import ./rules/homemade { Flaw, highest_par, longest_name }
 import ./rules/joins { are_joined, is_split }
 import ./rules/meal { Meal, is_hopeless }
 import ./rules/plate { Kind, Plate }
@@ -95,7 +95,7 @@ fn advice(given: Advice) -> Remark {
   }
 }
 
-pub fn reason(refusal: Refusal) -> Text {
+pub fn why_refused(refusal: Refusal) -> Text {
   match refusal {
     :too_many_noodles => "A plate has at most {most_noodles} noodles."
     :too_short => "A noodle needs two squares or more."
@@ -108,6 +108,11 @@ pub fn reason(refusal: Refusal) -> Text {
     :taken(square) => "There's already a topping at {square.name()}."
     :no_crossing(square) => "There's no crossing at {square.name()}."
     :no_topping(square) => "There's no topping at {square.name()}."
+  }
+}
+
+pub fn why_unserved(flaw: Flaw) -> Text {
+  match flaw {
     :too_few_meatballs => "A dish needs two meatballs or more."
     :bad_name => "A dish needs a name of 1 to {longest_name} characters."
     :no_finish => "There's no finish within {highest_par} twirls."

@@ -10,7 +10,7 @@ pub table most_of(kind: Kind) -> Int {
   :olive    => 7
 }
 
-// Why an edit can't be made, or a draft can't be served.
+// Why an edit can't be made.
 pub type Refusal =
   | too_many_noodles
   | too_short
@@ -22,9 +22,6 @@ pub type Refusal =
   | taken(Square)
   | no_crossing(Square)
   | no_topping(Square)
-  | too_few_meatballs
-  | bad_name
-  | no_finish
 
 pub type Draft { pub name: Text, pub readonly plate: Plate }
   claim obeys_the_kitchen(@plate)

@@ -2,7 +2,7 @@
 import json { Json }
 import unicode
 import ./dish { Dish, homemade_prefix }
-import ./draft { Draft, Refusal }
+import ./draft { Draft }
 import ./meal { is_finished, is_shortest_finish, takes_more_than }
 import ./plate { Plate }
 import ./postcard { Postcard }
@@ -16,6 +16,9 @@ pub const longest_name = 24
 // A character can have any number of accents, and a name has to fit in a link. The longest emoji
 // takes 35 bytes.
 const most_name_bytes = 35 * longest_name
+
+// Why a draft can't be served.
+pub type Flaw = too_few_meatballs | bad_name | no_finish
 
 // Dishes have the same id if they differ only in which end a noodle was laid from, or in the order
 // that the toppings went on.
@@ -42,17 +45,17 @@ fn is_invisible(name: Str) -> Bool {
 // `unicode.category` would add its whole table to the page.
 fn is_control(character: Char) -> Bool { character is '\u{0}'..='\u{1f}' | '\u{7f}'..='\u{9f}' }
 
-pub fn Entree.new(draft: Draft) -> Entree fails Refusal {
+pub fn Entree.new(draft: Draft) -> Entree fails Flaw {
   claim if succeeds {
     result.name == unicode.trim(draft.name) and result.plate == draft.plate
   }
 
-  if draft.plate.toppings.count(it => it.kind == :meatball) < 2 { fail Refusal.too_few_meatballs }
+  if draft.plate.toppings.count(it => it.kind == :meatball) < 2 { fail Flaw.too_few_meatballs }
   name = unicode.trim(draft.name)
   if name.size > most_name_bytes
       or unicode.grapheme_count(name) > longest_name
       or is_invisible(name) {
-    fail Refusal.bad_name
+    fail Flaw.bad_name
   }
 
   Entree { name, plate: draft.plate }
@@ -83,7 +86,7 @@ pub fn Tasting.new(entree: Entree) -> Tasting {
 }
 
 // Returns none if there's no answer yet.
-pub fn Tasting.advance(edit self, effort: Int) -> Dish? fails Refusal {
+pub fn Tasting.advance(edit self, effort: Int) -> Dish? fails Flaw {
   claim @entree == old @entree
   claim if fails { takes_more_than(@entree.plate, 4) }
   claim if succeeds and result is some(dish) {
@@ -92,7 +95,7 @@ pub fn Tasting.advance(edit self, effort: Int) -> Dish? fails Refusal {
 
   match try @search.advance(effort) {
     :solved(forks) => @entree.dish(forks)
-    :out_of_reach => fail Refusal.no_finish
+    :out_of_reach => fail Flaw.no_finish
   }
 }
 

@@ -1,7 +1,7 @@
 import ./helpers { at, cook, crossroads, squares }
 import ./menu { dishes }
 
-fn served(draft: Draft) -> Dish fails Refusal {
+fn served(draft: Draft) -> Dish fails Flaw {
   var tasting = Tasting(Entree(draft))
   loop {
     if tasting.advance(10) is some(dish) { return dish }
@@ -19,7 +19,7 @@ test "the search looks four twirls ahead, and no further" {
   route: List<Text> = ["B2 RRRRRRDDLLLLLLDDRRRRRRDDLLLLLL"]
   expect served(Draft("Four", cook(route, "B2 H8"))).puzzle.par() == 4
   five = cook(route, "B2 G8")
-  expect served(Draft("Five", five)) fails Refusal.no_finish
+  expect served(Draft("Five", five)) fails Flaw.no_finish
 
   :solved(solution) = solve(five, 5) else panic("it takes five")
   expect open_jar(json.encode(Jar {
@@ -30,7 +30,7 @@ test "the search looks four twirls ahead, and no further" {
 }
 
 test "a dish needs two meatballs" {
-  expect Entree(crossroads().without_topping(at("B5"))) fails Refusal.too_few_meatballs
+  expect Entree(crossroads().without_topping(at("B5"))) fails Flaw.too_few_meatballs
 }
 
 const kiss = "👩🏽\u{200d}❤\u{fe0f}\u{200d}💋\u{200d}👨🏿"
@@ -42,7 +42,7 @@ test "a name has 1 to 24 characters once it's trimmed, in any script" {
   }
 
   for count in [0, 25] {
-    expect Entree(named("\u{a0}{character.repeat(count)} ")) fails Refusal.bad_name
+    expect Entree(named("\u{a0}{character.repeat(count)} ")) fails Flaw.bad_name
   }
 }
 
@@ -62,7 +62,7 @@ test "no invisible character is a name by itself, and each is kept inside one" {
   for character in characters_with(each("White_Space", "Cc", "Default_Ignorable_Code_Point")) {
     for name in ["{character}", "\u{200b}{character}\u{1}"] {
       draft.name = name
-      expect Entree(draft) fails Refusal.bad_name
+      expect Entree(draft) fails Flaw.bad_name
     }
 
     draft.name = "\u{200b}{character}a{character}\u{200b}"
@@ -79,7 +79,7 @@ test "the longest name and more noodle than a plate holds leave 300 characters o
   // JSON takes six bytes for a control character.
   name = "\u{1}".repeat(23) + "e" + "\u{301}".repeat(408)
   expect Entree(named(name)).name == name
-  expect Entree(named(name + "\u{301}")) fails Refusal.bad_name
+  expect Entree(named(name + "\u{301}")) fails Flaw.bad_name
   noodles = List.filled(5, List.filled(30, u8(0)))
   expect "#dish={Postcard { name, noodles, toppings: List.filled(13, u8(0)) }.code()}".size <= 1700
 }
