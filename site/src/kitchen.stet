@@ -2,7 +2,8 @@
 import extra/undo { History }
 import ./aim
 import ./rules/dish { Dish }
-import ./rules/draft { Draft, Refusal }
+import ./rules/draft { Draft }
+import ./rules/kitchen_rules { Refusal }
 import ./rules/plate { Topping }
 import ./rules/postcard { Postcard, read_code }
 import ./rules/square { Square }

@@ -2,7 +2,7 @@
 import icons { Icon }
 import ./game
 import ./kitchen { Tool }
-import ./rules/draft { most_noodles, most_of }
+import ./rules/kitchen_rules { most_noodles, most_of }
 import ./rules/plate { Kind }
 
 fn stock(kind: Kind) -> Text {

@@ -1,9 +1,9 @@
 // Sentences about a plate.
 import ./hint { Advice }
 import ./picture/flavor { flavor_of }
-import ./rules/draft { Refusal, most_noodles, most_of }
 import ./rules/homemade { Flaw, highest_par, longest_name }
 import ./rules/joins { are_joined, is_split }
+import ./rules/kitchen_rules { Refusal, most_noodles, most_of }
 import ./rules/meal { Meal, is_hopeless }
 import ./rules/plate { Kind, Plate }
 import ./rules/square { Square }

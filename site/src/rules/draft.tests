@@ -1,6 +1,8 @@
 import random
 import ./helpers { at, crossroads, dish_named, has_clear_crossings, places, squares }
+import ./kitchen_rules { most_noodles }
 import ./menu { dishes }
+import ./plate { Kind }
 import ./square { Direction, all_squares }
 
 test "a new noodle goes on top, and a swap puts it underneath" {

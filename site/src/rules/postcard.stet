@@ -1,7 +1,8 @@
 // A name and a plate as the browser keeps them, and small enough for a link.
 import codec
 import json { Json }
-import ./draft { Draft, are_well_laid, keeps_order, keeps_paths, most_noodles, obeys_the_kitchen }
+import ./draft { Draft, keeps_order, keeps_paths }
+import ./kitchen_rules { are_well_laid, most_noodles, obeys_the_kitchen }
 import ./noodle { Noodle, Piece }
 import ./plate { Plate, Topping, are_layered }
 import ./square { Square, numbered }
