@@ -4,6 +4,7 @@ import ./aim
 import ./rules/dish { Dish }
 import ./rules/draft { Draft }
 import ./rules/kitchen_rules { Refusal }
+import ./rules/laying
 import ./rules/plate { Topping }
 import ./rules/postcard { Postcard, read_code }
 import ./rules/square { Square }
@@ -90,19 +91,19 @@ pub fn use_tool(square: Square) {
     :meatball => change_to(@draft.with_topping(Topping { kind: :meatball, square }))
     :olive => change_to(@draft.with_topping(Topping { kind: :olive, square }))
     :remove_topping => change_to(@draft.without_topping(square))
-    :remove_noodle => change_to(@draft.without_noodle(square))
+    :remove_noodle => change_to(@draft.without_top_noodle(square))
   } catch reason {
     refuse(reason)
   }
 }
 
 pub fn lead_to(square: Square) {
-  _ = set_path(@draft.lead(@path, square)) catch reason { refuse(reason) }
+  _ = set_path(laying.lead(@draft, @path, square)) catch reason { refuse(reason) }
 }
 
 // A drag that has been stopped keeps the reason that stopped it, until it finds a way on.
 pub fn drag_to(square: Square) {
-  _ = set_path(@draft.drag(@path, square)) catch reason {
+  _ = set_path(laying.drag(@draft, @path, square)) catch reason {
     if @refusal is none { refuse(reason) }
   }
 }
@@ -125,7 +126,7 @@ fn set_path(squares: [Square]) {
 pub fn finish_noodle() {
   @refusal = none
   if not @is_laying { return }
-  next = @draft.with_path(@path) catch reason {
+  next = laying.finish(@draft, @path) catch reason {
     refuse(reason)
     if reason == :too_short { @path = [] }
     return

@@ -6,6 +6,7 @@ import ./hint
 import ./kitchen
 import ./picture/scene { Scene, draw_scene }
 import ./picture/sketch { Sketch, draw_sketch }
+import ./rules/laying { held_noodle, plate_under }
 import ./words
 
 live scene = Scene {
@@ -19,9 +20,9 @@ live scene = Scene {
 // While the kitchen is open, its draft takes the place of the scene.
 live sketch: Sketch? = if kitchen.is_open {
   Sketch {
-    plate: kitchen.draft.plate_under(kitchen.path),
+    plate: plate_under(kitchen.draft, kitchen.path),
     path: kitchen.path,
-    held: kitchen.draft.held(kitchen.path),
+    held: held_noodle(kitchen.draft, kitchen.path),
     aim: aim.square,
   }
 } else {

@@ -1,6 +1,5 @@
 import random
 import ./helpers { at, crossroads, dish_named, has_clear_crossings, places, squares }
-import ./kitchen_rules { most_noodles }
 import ./menu { dishes }
 import ./plate { Kind }
 import ./square { Direction, all_squares }
@@ -9,7 +8,7 @@ test "a new noodle goes on top, and a swap puts it underneath" {
   draft = crossroads()
   expect draft.plate.top_noodle(at("E5")) == 1
   expect draft.swapped(at("E5")).plate.top_noodle(at("E5")) == 0
-  expect draft.with_noodle(squares("C4 C5 C6")).plate.top_noodle(at("C5")) == 2
+  expect draft.with_new_noodle(squares("C4 C5 C6")).plate.top_noodle(at("C5")) == 2
   expect draft.swapped(at("D5")) fails Refusal.no_crossing(_)
 }
 
@@ -22,7 +21,7 @@ test "a noodle that breaks a rule is refused, with that rule" {
     ("B3 C4", Refusal.jumps),
     ("B3", Refusal.too_short),
   ] {
-    _ = crossroads().with_noodle(squares(path)) catch refusal {
+    _ = crossroads().with_new_noodle(squares(path)) catch refusal {
       expect refusal == reason
       continue
     }
@@ -36,87 +35,32 @@ test "a topping needs a noodle and a square to itself, which may be a crossing" 
   expect draft.with_topping(Topping { kind: :olive, square: at("B5") }) fails Refusal.taken(_)
   expect draft.with_topping(Topping { kind: :olive, square: at("A3") }) fails Refusal.no_noodle(_)
   topped = draft.with_topping(Topping { kind: :olive, square: at("E5") })
-  expect places(topped.without_noodle(at("E5")).plate) == "B5 G5 E5"
+  expect places(topped.without_top_noodle(at("E5")).plate) == "B5 G5 E5"
 }
 
 test "there's no sixth noodle, seventh meatball or eighth olive" {
   full = Draft("", dish_named("Nonna's Knot").puzzle.plate)
-  expect full.with_noodle(squares("C9 D9")) fails Refusal.too_many_noodles
+  expect full.with_new_noodle(squares("C9 D9")) fails Refusal.too_many_noodles
   kind = each(Kind.meatball, Kind.olive)
   expect full.with_topping(Topping { kind, square: at("A5") }) fails Refusal.too_many(_)
 }
 
 test "a noodle that's laid again is on top at a new crossing, and as it was at an old one" {
-  longer = crossroads().relaid(0, squares("I5 H5 G5 F5 E5 D5 C5 B5 A5 A4 A3 B3 C3 D3 E3 F3")).plate
+  longer = crossroads()
+    .with_noodle_relaid(0, squares("I5 H5 G5 F5 E5 D5 C5 B5 A5 A4 A3 B3 C3 D3 E3 F3")).plate
   expect longer.top_noodle(at("E3")) == 0 and longer.top_noodle(at("E5")) == 1
 }
 
 test "a noodle that's laid again takes only the toppings that it leaves bare" {
   topped = crossroads().with_topping(Topping { kind: :olive, square: at("E5") })
-  expect places(topped.relaid(1, squares("E1 E2")).plate) == "B5 G5 E5"
+  expect places(topped.with_noodle_relaid(1, squares("E1 E2")).plate) == "B5 G5 E5"
 }
 
 test "the same squares are no change from either end, but they are by another route" {
-  draft = Draft.empty().with_noodle(squares("C3 D3 D4 C4"))
-  expect draft.relaid(0, squares(each("C3 D3 D4 C4", "C4 D4 D3 C3"))) == draft
-  expect draft.relaid(0, squares("C3 C4 D4 D3")).plate.noodles[0].path() == squares("C3 C4 D4 D3")
-}
-
-test "either end of any noodle on the menu picks it up, and no other square of it does" {
-  for dish in dishes {
-    draft = Draft("", dish.puzzle.plate)
-    for index, noodle in draft.plate.noodles {
-      for path in [noodle.path(), noodle.path().reversed()] {
-        expect draft.lead([], path[path.size - 1]) == path and draft.held(path) == index
-        expect draft.with_path(path) == draft
-      }
-
-      for piece in noodle.pieces[1..noodle.pieces.size - 1] {
-        expect draft.lead([], piece.square) fails _
-      }
-    }
-  }
-}
-
-// Returns the reason if it's refused.
-fn try_lead(draft: Draft, path: [Square], target: Square) -> Text {
-  "{(draft.lead(path, target) catch reason { return "{reason}" }).map(it => it.name()).join(" ")}"
-}
-
-test "a noodle that's picked up is led by the same rules as a new one" {
-  set_time_limit(2m)
-  draft = Draft("", dish_named(each("One Twirl", "All Change", "Nonna's Knot")).puzzle.plate)
-  for noodle in draft.plate.noodles {
-    whole = noodle.path().reversed()
-    rest = draft.without_noodle(whole[0])
-    for size in [1, whole.size / 2, whole.size] {
-      for target in all_squares {
-        expect try_lead(draft, whole[..size], target) == try_lead(rest, whole[..size], target)
-      }
-    }
-  }
-}
-
-// Drags to squares near the last, as a shaky hand would.
-test "whatever a drag gives, pressing its squares in turn gives too" {
-  set_time_limit(2m)
-  seed = each(0..dishes.size)
-  var rng = random.new(seed), draft = Draft("", dishes[seed].puzzle.plate)
-  if draft.plate.noodles.size == most_noodles { draft = draft.without(0) }
-  for _ in 0..20 {
-    var dragged = List<Square>(), pressed = List<Square>()
-    for _ in 0..20 {
-      tip = dragged.last() else all_squares[rng.below(all_squares.size)]
-      near = all_squares.filter(
-        it => (it.column - tip.column).abs() <= 2 and (it.row - tip.row).abs() <= 1
-      )
-      target = near[rng.below(near.size)]
-      dragged = draft.drag(dragged, target) catch _ { continue }
-      if pressed.is_empty() { pressed = draft.lead([], target) }
-      for square in copy dragged[pressed.size..] { pressed = draft.lead(pressed, square) }
-      expect pressed == dragged and dragged.last() == target
-    }
-  }
+  draft = Draft.empty().with_new_noodle(squares("C3 D3 D4 C4"))
+  expect draft.with_noodle_relaid(0, squares(each("C3 D3 D4 C4", "C4 D4 D3 C3"))) == draft
+  expect draft.with_noodle_relaid(0, squares("C3 C4 D4 D3")).plate.noodles[0].path()
+    == squares("C3 C4 D4 D3")
 }
 
 test "every dish on the menu can be copied" {
@@ -211,9 +155,9 @@ fn Model.apply(edit self, change: Edit) -> Bool {
 
 fn edited(draft: Draft, change: Edit) -> Draft fails Refusal {
   match change {
-    :lay(path) => draft.with_noodle(path)
-    :relay(noodle, path) => draft.relaid(noodle, path)
-    :lift(square) => draft.without_noodle(square)
+    :lay(path) => draft.with_new_noodle(path)
+    :relay(noodle, path) => draft.with_noodle_relaid(noodle, path)
+    :lift(square) => draft.without_top_noodle(square)
     :swap(square) => draft.swapped(square)
     :add(topping) => draft.with_topping(topping)
     :pick(square) => draft.without_topping(square)

@@ -20,7 +20,7 @@ pub fn crossroads() -> Draft {
   var draft = Draft.empty()
   draft.name = "Crossroads"
   for path in ["A5 B5 C5 D5 E5 F5 G5 H5 I5", "E1 E2 E3 E4 E5 E6 E7 E8 E9"] {
-    draft = draft.with_noodle(squares(path))
+    draft = draft.with_new_noodle(squares(path))
   }
 
   for (kind, name) in [(Kind.meatball, "B5"), (Kind.meatball, "G5"), (Kind.olive, "E8")] {

@@ -1,5 +1,5 @@
 // Which plates the kitchen allows. The spec functions state the rules, and the checks apply them
-// and give a reason. The two share no code, so that one slip can't change both.
+// and give a reason. They're written separately, so that one slip can't change both.
 import ./noodle { Noodle }
 import ./plate { Kind, Plate }
 import ./square { Square }
