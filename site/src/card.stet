@@ -1,5 +1,6 @@
 // The card beside the plate, with the dish's name, the score and the buttons.
 import icons { Icon }
+import ./catalog
 import ./game
 import ./hint
 import ./pantry
@@ -10,9 +11,7 @@ import ./shelf
 import ./words
 
 live remark = words.most_pressing(game.meal, game.is_winding, hint.advice, game.missed)
-
-live is_on_menu =
-  dishes.has(game.dish) or game.dish == pantry.special or shelf.ids.has(game.dish.id)
+live is_on_menu = catalog.is_on_menu(game.dish)
 
 pub view Heading() {
   <hgroup class="dish">

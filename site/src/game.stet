@@ -94,6 +94,15 @@ pub fn start_over() {
   settle()
 }
 
+// Choosing the dish that's being eaten leaves it as it is, whatever another tab has kept since.
+pub fn choose(chosen: Dish) {
+  if chosen != @dish or @outcome is :mouthful(_) {
+    serve(chosen)
+  } else {
+    pantry.keep_choice(chosen)
+  }
+}
+
 pub fn serve(take ordered: Dish) {
   @dish = ordered
   @meal = pantry.meal_of(@dish)

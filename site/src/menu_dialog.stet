@@ -2,9 +2,9 @@
 import browser
 import icons { Icon }
 import widgets/dialog { Dialog, confirm }
+import ./catalog
 import ./game
 import ./kitchen
-import ./pantry
 import ./picture/scene { draw_thumbnail }
 import ./rules/dish { Dish }
 import ./rules/menu { dishes }
@@ -16,13 +16,7 @@ pub view MenuDialog(on.close) {
   live earned = dishes.sum(dish => game.scores.stars(dish))
 
   fn order(dish: Dish) {
-    // Choosing the dish that's being eaten leaves it as it is, whatever another tab has kept since.
-    if dish != game.dish or game.outcome is :mouthful(_) {
-      game.serve(dish)
-    } else {
-      pantry.keep_choice(dish)
-    }
-
+    game.choose(dish)
     on.close()
   }
 
@@ -33,7 +27,7 @@ pub view MenuDialog(on.close) {
       <button on.click={on.close()}>"Close"</button>
     </header>
     <div class="special">
-      if pantry.special is some(latest) {
+      if catalog.special is some(latest) {
         <Choice key={latest.puzzle} dish={latest} on.choose={order(latest)}/>
       }
       <p>"Fancy something off the menu?"</p>

@@ -1,7 +1,7 @@
 // My dishes. Each is kept under its id, so that neither damage to one nor another tab's adding one
 // can touch the rest. Checking a par takes a search, so a dish isn't read until it's wanted.
 import storage
-import ./pantry
+import ./meal_store
 import ./rules/dish { Dish, homemade_prefix }
 import ./rules/homemade { open_jar, preserve, when_added }
 
@@ -21,6 +21,8 @@ fn stored_ids() -> List<Text> {
   dated = keys.filter_map(id => some((try when_added(try Storage.get(:local, id)), id)))
   dated.sorted().map(((_, id)) => id)
 }
+
+pub fn is_stored(id: Str) -> Bool { Storage.get(:local, id) is not none }
 
 // Returns none if the dish is missing or damaged.
 pub fn fetch(id: Str) -> Dish? {
@@ -55,7 +57,7 @@ pub fn add(dish: Dish) {
 
 pub fn remove(id: Str) {
   _ = Storage.set(:local, id, none)
-  pantry.forget_meal(id)
+  meal_store.forget(id)
   _ = @checked.swap_remove(id)
   refresh()
 }

@@ -1,7 +1,7 @@
 // The chef's special, which is a new puzzle every time.
 import icons { Icon }
 import random
-import ./pantry
+import ./catalog
 import ./rules/chef { invent, special_order }
 import ./rules/dish { Dish }
 
@@ -22,7 +22,7 @@ pub view SpecialButton(on.ready: Dish, ...button) {
     run while @is_cooking
 
     dish = await cook_special()
-    pantry.keep_special(dish)
+    catalog.keep_special(dish)
     await on.ready(dish)
     @is_cooking = false
   }
