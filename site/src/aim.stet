@@ -10,9 +10,6 @@ pub var square: Square? = none
 // The id of the pointer that's down on the plate. Any other finger is ignored.
 var pressing: Int? = none
 
-// While the press is dragging a noodle, how much of that had been laid before.
-var before_drag: List<Square>? = none
-
 // Where in the window a pointer was let go, and when.
 data Click { x: F64, y: F64, time: F64 }
 
@@ -55,12 +52,7 @@ fn slide_to(next: Square?) {
 }
 
 fn drag(from: Square, to: Square) {
-  if @before_drag is none {
-    @before_drag = kitchen.path
-    kitchen.lead_to(from)
-    if kitchen.refusal is not none { return cancel_press() }
-  }
-
+  if not kitchen.is_dragging and not kitchen.begin_drag(from) { return cancel_press() }
   kitchen.drag_to(to)
 }
 
@@ -71,8 +63,8 @@ pub fn release(event: PointerEvent) {
   // That can have canceled the press.
   if @pressing != event.id { return }
   @pressing = none
-  if @before_drag.take() is some(path) {
-    kitchen.end_drag(square_under(event), path)
+  if kitchen.is_dragging {
+    kitchen.end_drag(square_under(event))
   } else if square_under(event) is some(target) {
     act_on(target)
   }
@@ -80,14 +72,21 @@ pub fn release(event: PointerEvent) {
 
 pub fn cancel_press() {
   @pressing = none
-  if @before_drag.take() is some(path) { kitchen.end_drag(none, path) }
+  kitchen.end_drag(none)
 }
 
 pub fn leave(event: PointerEvent) {
   if not is_other_finger(event) { forget() }
 }
 
-pub fn forget() {
+// A press that was held in the kitchen mustn't twirl the dish that takes the draft's place.
+task forget_on_leaving_kitchen {
+  run while not kitchen.is_open
+
+  forget()
+}
+
+fn forget() {
   cancel_press()
   @square = none
 }

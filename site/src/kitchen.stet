@@ -1,6 +1,5 @@
 // The draft in the kitchen, and the tool that's in the cook's hand.
 import extra/undo { History }
-import ./aim
 import ./rules/dish { Dish }
 import ./rules/draft { Draft }
 import ./rules/kitchen_rules { Refusal }
@@ -32,6 +31,9 @@ pub var refusal: Text? = none
 // The squares of the noodle that's being laid, which don't change the draft until it's finished.
 pub var path = List<Square>()
 
+// While the noodle is being dragged, the path as it was before.
+var before_drag: List<Square>? = none
+
 // Whether the draft couldn't be kept.
 pub var has_failed = false
 
@@ -41,6 +43,7 @@ var history = History<Draft>.new(max_steps: Size.max_items())
 var is_naming = false
 
 pub live is_laying = not @path.is_empty()
+pub live is_dragging = @before_drag is not none
 pub live can_undo = @is_laying or @history.can_undo()
 
 pub fn enter() {
@@ -57,7 +60,7 @@ pub fn leave() {
   @is_open = false
   @history.clear()
   @is_naming = false
-  aim.forget()
+  @before_drag = none
   Window.focus("plate")
   drop_noodle()
 }
@@ -97,8 +100,15 @@ pub fn use_tool(square: Square) {
   }
 }
 
-pub fn lead_to(square: Square) {
+fn lead_to(square: Square) {
   _ = set_path(laying.lead(@draft, @path, square)) catch reason { refuse(reason) }
+}
+
+// A drag begins with a press. Returns false if that's refused.
+pub fn begin_drag(from: Square) -> Bool {
+  @before_drag = @path
+  lead_to(from)
+  @refusal is none
 }
 
 // A drag that has been stopped keeps the reason that stopped it, until it finds a way on.
@@ -109,7 +119,8 @@ pub fn drag_to(square: Square) {
 }
 
 // Lays the noodle that has been dragged to `end`, or else goes back to the path before the drag.
-pub fn end_drag(end: Square?, before: [Square]) {
+pub fn end_drag(end: Square?) {
+  before = @before_drag.take() else return
   if @is_laying and end == @path.last() { finish_noodle() }
   if @is_laying { @path = before }
 }

@@ -1,7 +1,8 @@
-import test_tabs { css }
+import test_tabs { css, wait }
 import ./cook { apply, copy_dish, drag_along, enter_kitchen, lay_crossroads, layers, noodles }
 import ./diner {
-  choose, egg, olive, pixel_of, plate_label, point, shows, sit_down, text_of, tomato, twirl,
+  a_moment, choose, egg, olive, pixel_of, plate_label, point, shows, sit_down, text_of, tomato,
+  twirl,
 }
 
 with test_tabs
@@ -127,6 +128,19 @@ test "a press that's held while the cook leaves doesn't twirl" {
   tab.press_in("Leave the kitchen", "enter")
   tab.pointer_up()
   expect text_of(tab, "#twirls") == "0"
+}
+
+test "a press that's held while a draft is served doesn't twirl, or go on aiming" {
+  set_time_limit(2m)
+  tab = sit_down()
+  lay_crossroads(tab)
+  point(tab, "B5")
+  tab.pointer_down()
+  tab.press_in("Serve", "enter")
+  wait(a_moment)
+  expect text_of(tab, "#aimed") == ""
+  tab.pointer_up()
+  expect text_of(tab, ".dish h2, #twirls") == "Crossroads | 0"
 }
 
 const beet = "#c9508a"
