@@ -1,5 +1,6 @@
 // Which square the player is pointing at. A press can slide to another square, and acts where
 // it's let go. In the kitchen, it can also drag a noodle behind it.
+import ./double_click
 import ./game
 import ./kitchen
 import ./picture/point { Point, is_at_corner, picture_size, square_at }
@@ -10,31 +11,10 @@ pub var square: Square? = none
 // The id of the pointer that's down on the plate. Any other finger is ignored.
 var pressing: Int? = none
 
-// Where in the window a pointer was let go, and when.
-data Click { x: F64, y: F64, time: F64 }
-
-// The latest on anything but the plate.
-var last_click: Click? = none
-
-// How far apart the halves of a double click or tap can be, in milliseconds and in pixels.
-const double_click_time = 500.0
-const double_click_reach = 60.0
-
 live is_drawing = @pressing is not none and kitchen.is_open and kitchen.tool == :noodle
 
-pub fn note_click(event: PointerEvent) {
-  @last_click = Click { x: event.client_x, y: event.client_y, time: event.time_stamp }
-}
-
-// The first click may have closed a dialog or moved the page, and left the plate under the second.
-fn is_second_click(event: PointerEvent) -> Bool {
-  first = @last_click else return false
-  event.time_stamp - first.time < double_click_time
-    and (event.client_x - first.x).hypot(event.client_y - first.y) < double_click_reach
-}
-
 pub fn press(event: PointerEvent) {
-  if event.button != 0 or @pressing is not none or is_second_click(event) { return }
+  if event.button != 0 or @pressing is not none or double_click.is_second_half(event) { return }
   @pressing = event.id
   @square = square_under(event)
 }

@@ -7,6 +7,7 @@ import widgets/toasts { ToastList }
 import ./aim
 import ./card { Controls, Heading, Lengths }
 import ./commands { Action, commands, kitchen_commands }
+import ./double_click
 import ./game
 import ./help_dialog { HelpDialog }
 import ./hint
@@ -58,7 +59,7 @@ view Page() {
 
   <main
     class="light"
-    on.pointerup={aim.note_click(event)}
+    on.pointerup={double_click.note(event)}
     on.keydown={
       if @listener.press(event, @offered) is some(chosen) {
         perform(chosen)

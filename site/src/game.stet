@@ -1,6 +1,7 @@
 // The dish on the table, and the player's progress through it.
 import storage
 import extra/undo { History }
+import ./double_click
 import ./pantry
 import ./picture/motion { Motion }
 import ./rules/dish { Dish }
@@ -80,7 +81,7 @@ action play_out(first: Motion) {
 action pause() {
   restart if running
 
-  await sleep(500ms)
+  await sleep(double_click.longest_gap)
 }
 
 pub fn take_back() {

@@ -71,11 +71,7 @@ pub view Stage() {
     on.mount={await keep_painted(element)}
     on.pointerdown={aim.press(event)}
     on.pointermove={aim.follow(event)}
-    // If this reached the page, it would count as a click on something other than the plate.
-    on.pointerup={
-      event.stop_propagation()
-      aim.release(event)
-    }
+    on.pointerup={aim.release(event)}
     on.pointerleave={aim.leave(event)}
     on.pointercancel={aim.leave(event)}
     // A lifted finger would also click whatever has opened beneath it.
